@@ -1,0 +1,73 @@
+// The schedule that a valve waters by, and the pieces that it has of a newer one.
+//
+// The running schedule stays in one bank of the flash while pieces are written to the other, the
+// spare. No record says which is which: after a crash, the newest bank that passes the check runs.
+// So there's no moment at which a power cut could leave a valve without a schedule.
+import ./flash { Bank, Flash }
+import ./schedule { Label, Piece, Schedule }
+
+type Side = Int where 0 <= it <= 1
+
+pub type Store { pub readonly running: Schedule, pub readonly flash: Flash, active: Side }
+
+// Starts from whatever the flash holds, even if the power failed in the middle of a write.
+pub fn Store.open(take flash: Flash) -> Store {
+  var store = Store { running: Schedule.blank(), flash, active: 0 }
+  for side in 0..2 {
+    if store.flash.banks[side].schedule() is some(found) and store.wants(found.label) {
+      store.running = found
+      store.active = side
+    }
+  }
+
+  store.flash.banks[store.spare()].drop_spoiled_pages()
+  store.check_spare()
+  store
+}
+
+fn Store.spare(self) -> Side { 1 - @active }
+
+pub fn Store.wants(self, label: Label) -> Bool { label.is_newer_than(@running.label) }
+
+// Saves a piece of a newer schedule, and switches to that schedule if it's now whole. Returns false
+// if the piece was of no use.
+pub fn Store.add(edit self, piece: Piece) -> Bool {
+  if not @wants(piece.label) or @flash.banks[@spare()].has(piece.label, piece.index) {
+    return false
+  }
+
+  @flash.banks[@spare()].write(piece)
+  @check_spare()
+  true
+}
+
+// Saves a whole schedule and switches to it. Returns false unless it's newer than the running one.
+pub fn Store.install(edit self, schedule: Schedule) -> Bool {
+  if not @wants(schedule.label) { return false }
+  for piece in schedule.pieces { @flash.banks[@spare()].write(piece) }
+  @check_spare()
+  true
+}
+
+// A full spare is either switched to or erased. If it were left, a bad piece in it would never be
+// asked for again.
+fn Store.check_spare(edit self) {
+  if @flash.banks[@spare()].full_label() is none { return }
+  if @flash.banks[@spare()].schedule() is some(found) and @wants(found.label) {
+    @running = found
+    @active = @spare()
+  } else {
+    @flash.banks[@spare()] = Bank {}
+  }
+}
+
+// Returns the indexes of the first few pieces that haven't been saved yet.
+pub fn Store.missing(self, label: Label, at_most: Size) -> List<Size> {
+  var indexes = List<Size>()
+  for index in 0..label.piece_count {
+    if indexes.size == at_most { break }
+    if not @flash.banks[@spare()].has(label, index) { indexes.push(index) }
+  }
+
+  indexes
+}
