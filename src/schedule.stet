@@ -72,6 +72,9 @@ pub fn Schedule.blank() -> Schedule { Schedule.new(0, []) }
 // Returns none unless these are all the pieces that the label names, in order and undamaged.
 pub fn Schedule.checked(label: Label, take pieces: List<Piece>) -> Schedule? {
   claim if result is some(schedule) { schedule.label == label and schedule.pieces == old pieces }
+  claim if result is some(schedule) {
+    digest_of(label.version, schedule.waterings()) == label.digest
+  }
 
   if pieces.size != label.piece_count { return none }
   for index, piece in pieces {

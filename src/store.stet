@@ -9,18 +9,41 @@ import ./schedule { Label, Piece, Schedule }
 type Side = Int where 0 <= it <= 1
 
 pub type Store { pub readonly running: Schedule, pub readonly flash: Flash, active: Side }
+  // A schedule is saved, and passes the check, before it runs.
+  claim @flash.banks[@active].schedule() == @running or @running == Schedule.blank()
+
+  // The running schedule never goes back, and no call writes to the bank that it was in.
+  claim every method {
+    not (old @running.label).is_newer_than(@running.label)
+      and identical(@flash.banks[old @active], (old @flash).banks[old @active])
+  }
+
+// With the claims above, this covers a power cut at any point in any write, since it lets the spare
+// bank hold anything at all.
+pub proof fn a_crash_never_goes_back(store: Store, torn: Flash) {
+  require identical(torn.banks[store.active], store.flash.banks[store.active])
+
+  claim not store.running.label.is_newer_than(Store.open(torn).running.label)
+  claim Store.open(torn).running.label.version >= store.running.label.version
+}
 
 // Starts from whatever the flash holds, even if the power failed in the middle of a write.
 pub fn Store.open(take flash: Flash) -> Store {
-  var store = Store { running: Schedule.blank(), flash, active: 0 }
+  claim not Schedule.blank().label.is_newer_than(result.running.label)
+  claim every side in 0..2 {
+    if (old flash).banks[side].schedule() is some(saved) { not result.wants(saved.label) }
+  }
+
+  var running = Schedule.blank(), active: Side = 0
   for side in 0..2 {
-    if store.flash.banks[side].schedule() is some(found) and store.wants(found.label) {
-      store.running = found
-      store.active = side
+    if flash.banks[side].schedule() is some(found) and found.label.is_newer_than(running.label) {
+      running = found
+      active = side
     }
   }
 
-  store.flash.banks[store.spare()].drop_spoiled_pages()
+  flash.banks[1 - active].drop_spoiled_pages()
+  var store = Store { running, flash, active }
   store.check_spare()
   store
 }
@@ -52,12 +75,13 @@ pub fn Store.install(edit self, schedule: Schedule) -> Bool {
 // A full spare is either switched to or erased. If it were left, a bad piece in it would never be
 // asked for again.
 fn Store.check_spare(edit self) {
-  if @flash.banks[@spare()].full_label() is none { return }
-  if @flash.banks[@spare()].schedule() is some(found) and @wants(found.label) {
+  spare = @spare()
+  if @flash.banks[spare].full_label() is none { return }
+  if @flash.banks[spare].schedule() is some(found) and @wants(found.label) {
     @running = found
-    @active = @spare()
+    @active = spare
   } else {
-    @flash.banks[@spare()] = Bank {}
+    @flash.banks[spare] = Bank {}
   }
 }
 
