@@ -1,0 +1,89 @@
+// Decides when a valve announces its version. This is Trickle (RFC 6206): time is cut into rounds,
+// and the valve has one turn to speak, at a random moment in the second half of each.
+import random { Rng }
+import ./schedule { ValveId }
+
+pub const shortest_round = 1s
+pub const longest_round = 1024s
+pub const enough_neighbors = 2
+
+// Plain Trickle has no such limit. Without it, two valves that are the only link between two fields
+// can each be hushed by their own side in every round, and never find out that they differ.
+pub const max_quiet_rounds = 7
+
+pub type Timer {
+  round: Duration,
+  ends_at: Duration,
+  turn_at: Duration?,            // This is none once the turn has passed.
+  agreeing: List<ValveId> = [],  // These are distinct, so a repeated message counts once.
+  is_disputed: Bool = false,
+  quiet_rounds: Size = 0,
+}
+  claim shortest_round <= @round <= longest_round
+
+  // No valve is hushed for ever.
+  claim @quiet_rounds <= max_quiet_rounds
+
+pub fn Timer.start(now: Duration, edit rng: Rng) -> Timer {
+  claim result.round == shortest_round
+
+  new_round(shortest_round, now, 0, edit rng)
+}
+
+fn new_round(round: Duration, now: Duration, quiet_rounds: Size, edit rng: Rng) -> Timer {
+  require shortest_round <= round <= longest_round, quiet_rounds <= max_quiet_rounds
+
+  turn_at = now + rng.between(round.ms() / 2, round.ms() - 1) * 1ms
+  Timer { round, ends_at: now + round, turn_at, quiet_rounds }
+}
+
+spec fn Timer.is_turn_due(self, now: Duration) -> Bool { @turn_at is some(at) and at <= now }
+
+// Returns when `wake` should next be called.
+pub fn Timer.due_at(self) -> Duration { @turn_at else @ends_at }
+
+pub fn Timer.hear_same(edit self, neighbor: ValveId) {
+  claim @round == old @round and @due_at() == old @due_at()
+
+  if @agreeing.size < enough_neighbors { @agreeing.push_unique(neighbor) }
+}
+
+pub fn Timer.hear_different(edit self, now: Duration, edit rng: Rng) {
+  claim @round == shortest_round
+
+  // A round that's already the shortest isn't restarted, or a stream of such messages could put off
+  // the valve's turn for ever.
+  claim if old @round == shortest_round {
+    @due_at() == old @due_at()
+  } else {
+    @due_at() <= now + shortest_round
+  }
+
+  if @round > shortest_round {
+    self = new_round(shortest_round, now, @quiet_rounds, edit rng)
+  }
+
+  @is_disputed = true
+}
+
+// Takes the turn or ends the round, whichever is due. Returns true if the valve should announce.
+pub fn Timer.wake(edit self, now: Duration, edit rng: Rng) -> Bool {
+  // It speaks only in its turn, and then unless enough neighbors have agreed.
+  claim if result { old @is_turn_due(now) and @turn_at is none }
+  claim if old @is_turn_due(now) and old @agreeing.size < enough_neighbors { result }
+
+  // Each quiet turn counts towards the limit.
+  claim if old @is_turn_due(now) and not result { @quiet_rounds == old @quiet_rounds + 1 }
+
+  if now < @due_at() { return false }
+  if @turn_at is none {
+    round = if @is_disputed { shortest_round } else { min(@round * 2, longest_round) }
+    self = new_round(round, now, @quiet_rounds, edit rng)
+    return false
+  }
+
+  @turn_at = none
+  is_hushed = @agreeing.size >= enough_neighbors and @quiet_rounds < max_quiet_rounds
+  @quiet_rounds = if is_hushed { @quiet_rounds + 1 } else { 0 }
+  not is_hushed
+}
