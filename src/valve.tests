@@ -1,0 +1,120 @@
+import random
+import ./samples { sample }
+
+fn valve_running(schedule: Schedule) -> Valve {
+  var valve = Valve.boot(1, Flash {}, 0s, random.new(1))
+  expect valve.load(0s, schedule)
+  valve
+}
+
+// Wakes the valve whenever it's due, and returns all that it says.
+fn Valve.run_until(edit self, end: Duration) -> List<Message> {
+  var messages = List<Message>()
+  while @due_at() <= end { messages.append(@wake(@due_at())) }
+  messages
+}
+
+fn requests_in(messages: [Message]) -> List<Request> {
+  messages.filter_map(message => if message is :request(request) { request } else { none })
+}
+
+fn pieces_in(messages: [Message]) -> List<Piece> {
+  messages.filter_map(message => if message is :piece(piece) { piece } else { none })
+}
+
+test "a valve that has gone quiet speaks within a second of hearing any other version" {
+  var valve = valve_running(sample(2, 1))
+  _ = valve.run_until(2h)
+  other = each(sample(1, 2), sample(3, 2), sample(2, 2))
+  valve.receive(
+    2h,
+    7,
+    each(
+      Message.announce(other.label),
+      :piece(other.pieces[0]),
+      :request(Request { to: 9, label: other.label, indexes: [0] }),
+    ),
+  )
+
+  expect valve.run_until(2h + 1s).has(:announce(sample(2, 1).label))
+}
+
+test "two neighbors that say the same thing keep a valve quiet" {
+  var valve = valve_running(sample(2, 1))
+  for neighbor in [7, 8] { valve.receive(0s, neighbor, :announce(valve.label())) }
+  expect valve.run_until(1s) == []
+}
+
+test "a valve asks the holder that it heard last, for just what it lacks" {
+  next = sample(2, 20)
+  var valve = valve_running(sample(1, 1))
+  valve.receive(0s, 7, :announce(next.label))
+  valve.receive(0s, 8, :piece(next.pieces[1]))
+  indexes: List<Size> = [0, 2, 3, 4, 5, 6, 7, 8, 9, 10, 11, 12, 13, 14, 15, 16]
+  expect requests_in(valve.run_until(750ms)).first()
+    == Request { to: 8, label: next.label, indexes }
+}
+
+test "it waters by the old schedule until the last piece, and then tells its neighbors" {
+  next = sample(200, 2)
+  var valve = valve_running(sample(100, 2))
+  valve.receive(0s, 7, :piece(next.pieces[0]))
+  expect valve.is_open(100) and not valve.is_open(200)
+  valve.receive(0s, 7, :piece(next.pieces[1]))
+  expect valve.is_open(200) and not valve.is_open(100)
+  expect valve.run_until(1s) == [:announce(next.label)]
+}
+
+test "requests are merged, and only those for this valve and its schedule are answered" {
+  running = sample(2, 4)
+  var valve = valve_running(running)
+  for request in [
+    Request { to: 1, label: running.label, indexes: [2, 0] },
+    Request { to: 1, label: running.label, indexes: [0, 4] },
+    Request { to: 5, label: running.label, indexes: [1] },
+    Request { to: 1, label: sample(1, 4).label, indexes: [3] },
+  ] {
+    valve.receive(0s, 7, :request(request))
+  }
+
+  expect pieces_in(valve.run_until(1m)) == [running.pieces[2], running.pieces[0]]
+}
+
+test "a valve that switches schedules owes no pieces of the old one" {
+  var valve = valve_running(sample(1, 4))
+  valve.receive(0s, 7, :request(Request { to: 1, label: valve.label(), indexes: [3] }))
+  expect valve.load(0s, sample(2, 1))
+  expect pieces_in(valve.run_until(1m)) == []
+}
+
+test "an older schedule can't interrupt a fetch, but is taken once the holder has vanished" {
+  middle = sample(2, 1)
+  var valve = valve_running(sample(1, 1))
+  valve.receive(0s, 7, :piece(sample(3, 2).pieces[0]))
+  valve.receive(0s, 8, :piece(middle.pieces[0]))
+  expect valve.label().version == 1
+
+  expect requests_in(valve.run_until(1h)).size == 20
+  valve.receive(1h, 8, :piece(middle.pieces[0]))
+  expect valve.store.running == middle
+}
+
+test "the farmer's schedule needs a higher number" {
+  var valve = valve_running(sample(2, 1))
+  expect not valve.load(0s, each(sample(1, 1), sample(2, 1), sample(2, 1, each(1..5))))
+  expect valve.store.running == sample(2, 1)
+}
+
+test "a valve isn't upset by any messages at all" (heard: List<(ValveId, Message)>) {
+  var valve = valve_running(sample(2, 3)), now = 0s
+  for (from, message) in heard {
+    valve.receive(now, from, message)
+    now += 400ms
+    _ = valve.run_until(now)
+    expect valve.store.running == sample(2, 3)
+  }
+
+  // With nothing more to hear, it goes back to one announcement in a longest round.
+  _ = valve.run_until(now + 1h)
+  expect valve.run_until(now + 1h + 10_240s).size <= 11
+}
