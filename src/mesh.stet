@@ -2,26 +2,50 @@
 import random { Rng }
 import ./farm { Farm }
 import ./flash { Flash }
-import ./radio { Radio }
+import ./power_cut
+import ./radio { Percent, Radio }
 import ./referee { Referee }
 import ./schedule { Label, Schedule, ValveId, Version, Watering }
 import ./valve { Message, Valve }
 
-// A valve's timer is queued again whenever it moves. Only the event at `wake_at` counts.
-type Node { valve: Valve, held: Label, wake_at: Duration? = none }
+// How valves crash by themselves. Both times are averages.
+pub data Crashes {
+  uptime: Period? = none,
+  downtime: Period = 30s,
+  tears: Percent = 0,  // This is the chance that the power fails while a valve saves a piece.
+}
 
-type Happening = arrival(ValveId, Frozen<Message>) | wake
+pub type Period = Duration where it >= 1ms
+
+// A valve that has crashed restarts by itself, and one that's off stays off.
+type State = up(Valve) | crashed(Flash) | off(Flash)
+
+// An event is queued again whenever its time moves, so only those at the times here count.
+type Node { state: State, held: Label, wake_at: Duration? = none, flip_at: Duration? = none }
+
+// A flip crashes a valve that's up, and restarts one that has crashed.
+type Happening = arrival(ValveId, Frozen<Message>) | wake | flip
 data Event { at: Duration, order: Int, valve: ValveId, happening: Happening }
 
 // What has happened since the start. A broadcast counts once, however many neighbors hear it.
-pub data Counts { announcements: Int = 0, requests: Int = 0, pieces: Int = 0, switches: Int = 0 }
+pub data Counts {
+  announcements: Int = 0,
+  requests: Int = 0,
+  pieces: Int = 0,
+  switches: Int = 0,
+  crashes: Int = 0,
+  tears: Int = 0,
+}
+
+pub type LoadOutcome = loaded | not_newer | switched_off
 
 pub type Mesh {
   pub farm: Farm,
   pub radio: Radio = Radio {},
   pub readonly now: Duration = 0s,
   pub readonly counts: Counts = Counts {},
-  nodes: List<Node> = [],
+  pub readonly crashes: Crashes = Crashes {},
+  nodes: List<Node>,
   events: Heap<Event> = Heap(),
   events_queued: Int = 0,
   referee: Referee = Referee.new(),
@@ -29,25 +53,46 @@ pub type Mesh {
 }
 
 pub fn Mesh.new(take farm: Farm, seed: Int) -> Mesh {
-  var mesh = Mesh { farm, rng: random.new(seed) }
-  for id in 1..=mesh.farm.size() {
-    valve = Valve.boot(id, Flash {}, 0s, random.new(mesh.rng.next()))
-    mesh.nodes.push(Node { held: valve.label(), valve })
-    mesh.follow_up(id)
-  }
-
+  blank = Schedule.blank().label
+  nodes = List.filled_by(farm.size(), _ => Node { state: :off(Flash {}), held: blank })
+  var mesh = Mesh { farm, nodes, rng: random.new(seed) }
+  for id in 1..=mesh.farm.size() { mesh.switch_on(id) }
   mesh
 }
 
-// Returns the label of the schedule that the valve waters by.
+// Returns the label of the schedule that the valve waters by, or did when it last had power.
 pub fn Mesh.held_by(self, id: ValveId) -> Label { @nodes[id - 1].held }
 
-// Returns false if the valve refuses the schedule.
-pub fn Mesh.load(edit self, id: ValveId, version: Version, waterings: [Watering]) -> Bool {
-  if not @nodes[id - 1].valve.load(@now, Schedule.new(version, waterings)) { return false }
+// The farmer's cable powers the valve, so one that has crashed restarts, and the write isn't torn.
+pub fn Mesh.load(edit self, id: ValveId, version: Version, waterings: [Watering]) -> LoadOutcome {
+  if @nodes[id - 1].state is :crashed(_) { @switch_on(id) }
+  :up(valve) = edit @nodes[id - 1].state else return :switched_off
+  if not valve.load(@now, Schedule.new(version, waterings)) { return :not_newer }
   @referee.see_load(version, waterings)
   @follow_up(id)
-  true
+  :loaded
+}
+
+pub fn Mesh.set_crashes(edit self, crashes: Crashes) {
+  @crashes = crashes
+  for id in 1..=@nodes.size { @plan_flip(id) }
+}
+
+pub fn Mesh.switch_off(edit self, id: ValveId) {
+  @nodes[id - 1].state = :off(@nodes[id - 1].flash())
+  @plan_flip(id)
+}
+
+// Starts a valve from its flash alone. It does nothing to one that's already up.
+pub fn Mesh.switch_on(edit self, id: ValveId) {
+  edit node = @nodes[id - 1]
+  if node.state is :up(_) { return }
+  valve = Valve.boot(id, node.flash(), @now, random.new(@rng.next()))
+  @referee.see_running(id, valve.store.running)
+  node.state = :up(valve)
+  node.wake_at = none
+  @plan_flip(id)
+  @follow_up(id)
 }
 
 pub fn Mesh.run(edit self, length: Duration) {
@@ -58,6 +103,7 @@ pub fn Mesh.run(edit self, length: Duration) {
     match event.happening {
       :arrival(from, message) => @deliver(event.valve, from, message.value)
       :wake => @wake(event.valve)
+      :flip => @flip(event.valve)
     }
   }
 
@@ -76,9 +122,10 @@ pub fn Mesh.settle(edit self, limit: Duration) -> Bool {
   true
 }
 
-// Returns the valves that have a radio path to a newer schedule than their own.
+// Returns the valves that have a radio path to a newer schedule than their own. A path may lead
+// through a valve that has crashed, since that will be back, but not through one that's off.
 pub fn Mesh.behind(self) -> List<ValveId> {
-  @farm.islands(_ => true).flat_map(island => {
+  @farm.islands(id => @nodes[id - 1].state is not :off(_)).flat_map(island => {
     var newest = @held_by(island[0])
     for id in island {
       if @held_by(id).is_newer_than(newest) { newest = @held_by(id) }
@@ -96,15 +143,55 @@ fn Mesh.queue(edit self, at: Duration, valve: ValveId, take happening: Happening
 }
 
 fn Mesh.deliver(edit self, id: ValveId, from: ValveId, message: Message) {
-  @nodes[id - 1].valve.receive(@now, from, message)
-  @follow_up(id)
+  :up(valve) = edit @nodes[id - 1].state else return
+  is_power_failing = message is :piece(_) and radio.happens(@crashes.tears, edit @rng)
+  flash_before: Flash? = if is_power_failing { valve.store.flash } else { none }
+  valve.receive(@now, from, message)
+  if flash_before is some(before) and before != valve.store.flash {
+    @counts.tears += 1
+    @crash(id, power_cut.tear(before, valve.store.flash, edit @rng))
+  } else {
+    @follow_up(id)
+  }
+}
+
+fn Node.flash(self) -> Flash {
+  match @state {
+    :up(valve) => valve.store.flash
+    :crashed(flash) | :off(flash) => flash
+  }
+}
+
+fn Mesh.crash(edit self, id: ValveId, take flash: Flash) {
+  @counts.crashes += 1
+  @nodes[id - 1].state = :crashed(flash)
+  @plan_flip(id)
+}
+
+fn Mesh.flip(edit self, id: ValveId) {
+  node = @nodes[id - 1]
+  if node.flip_at != @now { return }
+  if node.state is :up(_) { @crash(id, node.flash()) } else { @switch_on(id) }
+}
+
+fn Mesh.plan_flip(edit self, id: ValveId) {
+  average: Period? = match @nodes[id - 1].state {
+    :up(_) => @crashes.uptime
+    :crashed(_) => @crashes.downtime
+    :off(_) => none
+  }
+
+  flip_at = average.map(period => @now + @rng.between(1, 2 * period.ms() - 1) * 1ms)
+  @nodes[id - 1].flip_at = flip_at
+  if flip_at is some(at) { @queue(at, id, :flip) }
 }
 
 fn Mesh.wake(edit self, id: ValveId) {
   edit node = @nodes[id - 1]
+  :up(valve) = edit node.state else return
   if node.wake_at != @now { return }
   node.wake_at = none
-  for message in take node.valve.wake(@now) { @broadcast(id, Frozen.of(message)) }
+  for message in take valve.wake(@now) { @broadcast(id, Frozen.of(message)) }
   @follow_up(id)
 }
 
@@ -125,13 +212,14 @@ fn Mesh.broadcast(edit self, from: ValveId, message: Frozen<Message>) {
 // Call this after anything that a valve does. It notes a change of schedule, and sets the timer.
 fn Mesh.follow_up(edit self, id: ValveId) {
   edit node = @nodes[id - 1]
-  if node.valve.label() != node.held {
-    @referee.see_running(id, node.valve.store.running)
-    node.held = node.valve.label()
+  :up(valve) = node.state else panic("only a valve that's up does anything")
+  if valve.label() != node.held {
+    @referee.see_running(id, valve.store.running)
+    node.held = valve.label()
     @counts.switches += 1
   }
 
-  due_at = node.valve.due_at()
+  due_at = valve.due_at()
   if node.wake_at != due_at {
     node.wake_at = due_at
     @queue(due_at, id, :wake)

@@ -3,13 +3,13 @@ import ./samples { sample }
 const stormy = Radio { loss: 40, repeats: 20, max_delay: 3s }
 
 fn Mesh.load_sample(edit self, id: ValveId, version: Version, pieces: Int, flavor: Int = 0) {
-  expect @load(id, version, sample(version, pieces, flavor).waterings())
+  expect @load(id, version, sample(version, pieces, flavor).waterings()) == :loaded
 }
 
 fn Mesh.versions(self) -> List<Version> { @nodes.map(node => node.held.version) }
 
 fn Mesh.all_hold(self, schedule: Schedule) -> Bool {
-  @nodes.all(node => node.valve.store.running == schedule)
+  @nodes.all(node => node.state is :up(valve) and valve.store.running == schedule)
 }
 
 // Gives the timers an hour to lengthen, and then counts what's said in ten longest rounds.
@@ -74,4 +74,102 @@ test "two schedules with one number end as one of them, never a mix" (seed: Int)
   mesh.load_sample(5, 1, 3, flavor: 1)
   expect mesh.settle(3h)
   expect mesh.all_hold(sample(1, 3)) or mesh.all_hold(sample(1, 3, flavor: 1))
+}
+
+test "a valve that was off for a month catches up in seconds, and passes the schedule on" {
+  var mesh = Mesh.new(Farm.new(3, 1), each(1..4))
+  mesh.load_sample(1, 1, 2)
+  expect mesh.settle(1m)
+  mesh.switch_off(2)
+  expect mesh.load(2, 2, []) == :switched_off and mesh.load(1, 1, []) == :not_newer
+  mesh.load_sample(1, 2, 3)
+  mesh.run(30 * 24h)
+  expect mesh.versions() == [2, 1, 1] and mesh.behind() == []
+  mesh.switch_on(2)
+  expect mesh.settle(15s) and mesh.all_hold(sample(2, 3))
+}
+
+test "a long schedule gets through while valves keep crashing in the middle of saving it" {
+  var mesh = Mesh.new(Farm.new(3, 2), each(1..4))
+  mesh.radio = stormy
+  mesh.set_crashes(Crashes { uptime: 2m, downtime: 10s, tears: 25 })
+  for version in 1..=3 {
+    mesh.load_sample(1, version, 30)
+    expect mesh.settle(6h) and mesh.versions().all(held => held == version)
+  }
+
+  expect mesh.counts.tears > 50 and mesh.counts.crashes > mesh.counts.tears + 20
+}
+
+test "when the only holder dies halfway, the others agree on the newest that they can get" {
+  var mesh = Mesh.new(Farm.new(3, 1), each(1..4))
+  mesh.load_sample(1, 3, 100)
+  mesh.run(4s)
+  expect 0 < mesh.counts.pieces < 100
+  mesh.switch_off(1)
+  mesh.load_sample(3, 2, 5)
+  expect mesh.settle(1m) and mesh.versions() == [3, 2, 2]
+  expect mesh.idle_chatter() <= 2 * 11
+  mesh.switch_on(1)
+  expect mesh.settle(1m) and mesh.all_hold(sample(3, 100))
+}
+
+// The rounds of 3 to 6 are half a round behind, so they always speak just before the turns of 1 and
+// 2. This test fails without the limit on quiet rounds.
+test "a schedule crosses a bridge whose two ends are hushed in every round" {
+  var mesh = Mesh.new(Farm.new(6, 1, reach: 0), each(1..4))
+  for (end, leaf) in [(1, 3), (1, 4), (2, 5), (2, 6)] { mesh.farm.link(end, leaf) }
+  mesh.load_sample(1, 1, 2)
+  expect mesh.settle(1m)
+  mesh.run(1m)
+  for id in 1..=6 {
+    if id == 3 { mesh.run(512s) }
+    mesh.switch_off(id)
+    mesh.switch_on(id)
+  }
+
+  mesh.run(24h)
+  mesh.farm.link(1, 2)
+  expect mesh.settle(8 * 1024s + 10m) and mesh.all_hold(sample(1, 2))
+}
+
+type Spot = Int where 1 <= it <= 6
+type Few = Int where 1 <= it <= 4
+type Act = load(Spot, Few, Few) | off(Spot) | on(Spot) | cut(Spot, Spot) | link(Spot, Spot)
+data Step { act: Act, pause_in_tenths: u8 }
+type Steps = List<Step> where it.size <= 20
+
+// The referee fails this test if a valve ever goes back, or runs what the farmer didn't load.
+test "whatever happens, the newest schedule ends up everywhere and the farm goes quiet" (
+  seed: Int,
+  steps: Steps,
+) {
+  var mesh = Mesh.new(Farm.new(3, 2), seed), newest = 0
+  mesh.radio = stormy
+  mesh.set_crashes(Crashes { uptime: 1m, downtime: 5s, tears: 20 })
+  for step in steps {
+    match step.act {
+      :load(id, version, pieces) => {
+        if mesh.load(id, version, sample(version, pieces).waterings()) is :loaded {
+          newest = max(newest, version)
+        }
+      }
+      :off(id) => mesh.switch_off(id)
+      :on(id) => mesh.switch_on(id)
+      :cut(a, b) => mesh.farm.cut(a, b)
+      :link(a, b) => if a != b { mesh.farm.link(a, b) }
+    }
+
+    mesh.run(Int(step.pause_in_tenths) * 100ms)
+  }
+
+  // First each island agrees, and then the whole farm does once it's joined up again.
+  expect mesh.settle(6h)
+  for id in 1..=6 { mesh.switch_on(id) }
+  for id in 1..6 { mesh.farm.link(id, id + 1) }
+  expect mesh.settle(6h)
+  expect mesh.nodes.all(node => node.held == mesh.held_by(1) and node.held.version == newest)
+
+  mesh.set_crashes(Crashes {})
+  expect mesh.idle_chatter() <= 6 * 11
 }
