@@ -1,0 +1,191 @@
+// Reads a script: a farm, and then what happens on it, a line at a time. README.md has the format.
+import time
+import ./mesh { Period }
+import ./radio { Percent }
+import ./schedule { MinuteOfDay, Minutes, ValveId, Version, Watering }
+
+// This keeps the simulated clock well inside the range of a Duration.
+const max_time = 10_000 * 365 * 24h
+
+pub data Layout { columns: ValveId, rows: ValveId, reach: u32 }
+pub data Valves { first: ValveId, last: ValveId }
+
+pub type Command =
+  | loss(Percent)
+  | repeats(Percent)
+  | delay(Period)
+  | crashes(Period?)
+  | downtime(Period)
+  | tears(Percent)
+  | load(ValveId, Version, List<Watering>)
+  | off(Valves)
+  | on(Valves)
+  | cut(ValveId, ValveId)
+  | link(ValveId, ValveId)
+  | run(Period)
+  | settle(Period)
+  | show
+
+pub data Script { layout: Layout, commands: List<Command> }
+pub data Mistake { line_number: Int, problem: Problem }
+
+pub table Problem | message: Str {
+  no_farm         | "a script starts with `farm COLUMNS ROWS` or `farm COLUMNS ROWS reach N`"
+  huge_farm       | "the farm has more valves than 32-bit addresses can name"
+  unknown_command | "that isn't a command, or it has the wrong number of words"
+  bad_valve       | "expected the number of a valve on this farm"
+  backward_range  | "a range of valves has to start with the lower number"
+  same_valve      | "expected two different valves"
+  bad_percent     | "expected a whole percentage from 0% to 100%"
+  bad_period      | "expected a time such as 300ms, 90s or 1h30m, in whole milliseconds above 0"
+  too_long        | "the simulated clock only runs for 10,000 years"
+  bad_version     | "expected a schedule number of 1 or more"
+  bad_start       | "expected a time of day from 00:00 to 23:59"
+  bad_minutes     | "a watering lasts a whole number of minutes, from 1m to 24h"
+  never_loaded    | "no `load` comes after this `water`"
+}
+
+type Reader {
+  valve_count: ValveId,
+  commands: List<Command> = [],
+  draft: List<Watering> = [],  // These are the waterings since the last `load`.
+  draft_line_number: Int = 0,
+  elapsed: Duration = 0s,
+}
+
+pub fn parse(text: Str) -> Script {
+  lines = text.lines().map(line => line.cut('#').0.words().list())
+  start = lines.find_where(words => not words.is_empty())
+    else fail Mistake { line_number: 1, problem: :no_farm }
+  layout = parse_layout(lines[start]) catch problem {
+    fail Mistake { line_number: start + 1, problem }
+  }
+
+  var reader = Reader { valve_count: layout.columns * layout.rows }
+  for index in start + 1..lines.size {
+    line_number = index + 1
+    reader.read(lines[index], line_number) catch problem { fail Mistake { line_number, problem } }
+  }
+
+  if not reader.draft.is_empty() {
+    fail Mistake { line_number: reader.draft_line_number, problem: :never_loaded }
+  }
+
+  Script { layout, commands: reader.commands }
+}
+
+fn parse_layout(words: [Str]) -> Layout {
+  given: Layout? = match words {
+    ["farm", columns, rows] => layout_of(columns, rows, "1")
+    ["farm", columns, rows, "reach", reach] => layout_of(columns, rows, reach)
+    else => none
+  }
+
+  layout = given else fail Problem.no_farm
+  if i128(layout.columns) * layout.rows > 0xffff_ffff { fail Problem.huge_farm }
+  layout
+}
+
+fn layout_of(columns: Str, rows: Str, reach: Str) -> Layout? {
+  Layout {
+    columns: try ValveId.of(try columns.to_u64()),
+    rows: try ValveId.of(try rows.to_u64()),
+    reach: try u32.of(try reach.to_u64()),
+  }
+}
+
+fn Reader.read(edit self, words: [Str], line_number: Int) {
+  match words {
+    [] => {}
+    ["water", valves, start, length] => {
+      @water(@valves(valves), parse_start(start), parse_minutes(length))
+      @draft_line_number = line_number
+    }
+    else => {
+      command = @command(words)
+      @commands.push(command)
+    }
+  }
+}
+
+fn Reader.water(edit self, valves: Valves, start: MinuteOfDay, minutes: Minutes) {
+  for valve in valves.first..=valves.last { @draft.push(Watering { valve, start, minutes }) }
+}
+
+fn Reader.command(edit self, words: [Str]) -> Command {
+  match words {
+    ["loss", chance] => :loss(parse_percent(chance))
+    ["repeats", chance] => :repeats(parse_percent(chance))
+    ["delay", most] => :delay(parse_period(most))
+    ["crashes", "never"] => :crashes(none)
+    ["crashes", "every", uptime] => :crashes(parse_period(uptime))
+    ["downtime", average] => :downtime(parse_period(average))
+    ["tears", chance] => :tears(parse_percent(chance))
+    ["load", version, "at", valve] =>
+      :load(@valve(valve), parse_version(version), replace(edit @draft, []))
+    ["off", valves] => :off(@valves(valves))
+    ["on", valves] => :on(@valves(valves))
+    ["cut", a, b] => :cut(@valve(a), @other_valve(b, a))
+    ["link", a, b] => :link(@valve(a), @other_valve(b, a))
+    ["run", length] => :run(@spend(length))
+    ["settle", limit] => :settle(@spend(limit))
+    ["show"] => :show
+    else => fail Problem.unknown_command
+  }
+}
+
+fn Reader.valve(self, word: Str) -> ValveId {
+  number = word.to_u64() else fail Problem.bad_valve
+  if not 1 <= number <= @valve_count { fail Problem.bad_valve }
+  ValveId(number)
+}
+
+fn Reader.other_valve(self, word: Str, first: Str) -> ValveId {
+  if @valve(word) == @valve(first) { fail Problem.same_valve }
+  @valve(word)
+}
+
+fn Reader.valves(self, word: Str) -> Valves {
+  (first, last) = word.cut('-')
+  valves = Valves { first: @valve(first), last: @valve(last else first) }
+  if valves.first > valves.last { fail Problem.backward_range }
+  valves
+}
+
+fn Reader.spend(edit self, word: Str) -> Period {
+  length = parse_period(word)
+  @elapsed += length
+  if @elapsed > max_time { fail Problem.too_long }
+  length
+}
+
+fn parse_percent(word: Str) -> Percent {
+  number = word.strip_suffix("%")?.to_u64() else fail Problem.bad_percent
+  Percent.of(number) else fail Problem.bad_percent
+}
+
+fn parse_period(word: Str) -> Period {
+  length = time.parse_duration(word) else fail Problem.bad_period
+  if length < 1ms or length % 1ms != 0s { fail Problem.bad_period }
+  if length > max_time { fail Problem.too_long }
+  length
+}
+
+fn parse_version(word: Str) -> Version {
+  if word.to_int() is some(number) and number >= 1 { return number }
+  fail Problem.bad_version
+}
+
+fn parse_start(word: Str) -> MinuteOfDay {
+  (hours, some(minutes)) = word.cut(':') else fail Problem.bad_start
+  hour = hours.to_u64() else fail Problem.bad_start
+  minute = minutes.to_u64() else fail Problem.bad_start
+  if hour > 23 or minute > 59 or minutes.size != 2 { fail Problem.bad_start }
+  MinuteOfDay(hour * 60 + minute)
+}
+
+fn parse_minutes(word: Str) -> Minutes {
+  length = time.parse_duration(word) else fail Problem.bad_minutes
+  if length % 1m != 0s { fail Problem.bad_minutes }
+  Minutes.of(length / 1m) else fail Problem.bad_minutes
+}

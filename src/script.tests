@@ -1,0 +1,80 @@
+test "every command is read" {
+  script = parse("""
+    # A comment, and then a blank line.
+
+    farm 3 2 reach 2
+    loss 20%  # So is this.
+    repeats 0%
+    delay 1.5s
+    crashes every 10m
+    crashes never
+    downtime 1h30m
+    tears 100%
+    water 1-2 06:05 30m
+    water 6 23:59 24h
+    load 7 at 4
+    load 8 at 4
+    off 2-3
+    on 2
+    cut 1 2
+    link 1 6
+    run 2d
+    settle 90s
+    show
+    """)
+
+  expect script.layout == Layout { columns: 3, rows: 2, reach: 2 }
+  expect script.commands == [
+    :loss(20),
+    :repeats(0),
+    :delay(1500ms),
+    :crashes(10m),
+    :crashes(none),
+    :downtime(90m),
+    :tears(100),
+    :load(4, 7, [
+      Watering { valve: 1, start: 365, minutes: 30 },
+      Watering { valve: 2, start: 365, minutes: 30 },
+      Watering { valve: 6, start: 1439, minutes: 1440 },
+    ]),
+    :load(4, 8, []),
+    :off(Valves { first: 2, last: 3 }),
+    :on(Valves { first: 2, last: 2 }),
+    :cut(1, 2),
+    :link(1, 6),
+    :run(48h),
+    :settle(90s),
+    :show,
+  ]
+}
+
+fn mistake_in(text: Str) -> (Int, Problem)? {
+  _ = parse(text) catch mistake { return (mistake.line_number, mistake.problem) }
+  none
+}
+
+test mistake_in {
+  "farm 1 1"                              => none
+  ""                                      => (1, :no_farm)
+  "\nshow"                                => (2, :no_farm)
+  "farm 0 3"                              => (1, :no_farm)
+  "farm 4294967295 4294967295"            => (1, :huge_farm)
+  "farm 2 2\nfarm 2 2"                    => (2, :unknown_command)
+  "farm 2 2\nrun"                         => (2, :unknown_command)
+  "farm 2 2\noff 0"                       => (2, :bad_valve)
+  "farm 2 2\noff 1-5"                     => (2, :bad_valve)
+  "farm 2 2\noff 3-2"                     => (2, :backward_range)
+  "farm 2 2\nlink 2 02"                   => (2, :same_valve)
+  "farm 2 2\nloss 101%"                   => (2, :bad_percent)
+  "farm 2 2\nloss 5"                      => (2, :bad_percent)
+  "farm 2 2\nrun -1s"                     => (2, :bad_period)
+  "farm 2 2\ndelay 1500us"                => (2, :bad_period)
+  "farm 2 2\ndelay 10001y"                => (2, :too_long)
+  "farm 2 2\nrun 6000y\nsettle 6000y"     => (3, :too_long)
+  "farm 2 2\nload 0 at 1"                 => (2, :bad_version)
+  "farm 2 2\nwater 1 24:00 5m"            => (2, :bad_start)
+  "farm 2 2\nwater 1 6:5 5m"              => (2, :bad_start)
+  "farm 2 2\nwater 1 06:00 90s"           => (2, :bad_minutes)
+  "farm 2 2\nwater 1 06:00 25h"           => (2, :bad_minutes)
+  "farm 2 2\nwater 1 06:00 5m\nsettle 1h" => (2, :never_loaded)
+}
