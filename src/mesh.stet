@@ -63,6 +63,12 @@ pub fn Mesh.new(take farm: Farm, seed: Int) -> Mesh {
 // Returns the label of the schedule that the valve waters by, or did when it last had power.
 pub fn Mesh.held_by(self, id: ValveId) -> Label { @nodes[id - 1].held }
 
+// Returns none if the valve has no power. The simulation starts at midnight.
+pub fn Mesh.is_open(self, id: ValveId) -> Bool? {
+  :up(valve) = @nodes[id - 1].state else return none
+  valve.is_open(@now / 1m % schedule.minutes_per_day)
+}
+
 // The farmer's cable powers the valve, so one that has crashed restarts, and the write isn't torn.
 pub fn Mesh.load(edit self, id: ValveId, version: Version, waterings: [Watering]) -> LoadOutcome {
   if @nodes[id - 1].state is :crashed(_) { @switch_on(id) }

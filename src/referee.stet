@@ -4,6 +4,13 @@ import ./schedule { Schedule, ValveId, Version, Watering }
 
 pub type Breach = went_back(ValveId, Version, Version) | never_loaded(ValveId, Version)
 
+pub fn Breach.message(self) -> Text {
+  match self {
+    :went_back(valve, from, to) => "valve {valve} went back from schedule {from} to {to}"
+    :never_loaded(valve, version) => "valve {valve} runs a schedule {version} that nobody loaded"
+  }
+}
+
 pub type Referee {
   loaded: List<(Version, List<Watering>)> = [(0, [])],
   last_seen: Map<ValveId, Version> = Map(),

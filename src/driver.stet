@@ -1,0 +1,69 @@
+// Carries out a script's commands on a simulated farm, and prints what came of them.
+import ./farm { Farm }
+import ./mesh { Crashes, Mesh }
+import ./report
+import ./schedule { ValveId, Version, Watering }
+import ./script { Command, Script }
+
+// A `settle` ran out of time.
+pub data Unsettled { behind: Size }
+
+pub fn play(script: Script, seed: Int) {
+  layout = script.layout
+  var mesh = Mesh.new(Farm.new(layout.columns, layout.rows, layout.reach), seed)
+  for command in script.commands { obey(edit mesh, command) }
+}
+
+fn obey(edit mesh: Mesh, command: Command) {
+  match command {
+    :loss(chance) => mesh.radio.loss = chance
+    :repeats(chance) => mesh.radio.repeats = chance
+    :delay(most) => mesh.radio.max_delay = most
+    :crashes(uptime) => mesh.set_crashes(Crashes { ..mesh.crashes, uptime })
+    :downtime(downtime) => mesh.set_crashes(Crashes { ..mesh.crashes, downtime })
+    :tears(tears) => mesh.set_crashes(Crashes { ..mesh.crashes, tears })
+    :load(id, version, waterings) => load(edit mesh, id, version, waterings)
+    :off(valves) => for id in valves.first..=valves.last { mesh.switch_off(id) }
+    :on(valves) => for id in valves.first..=valves.last { mesh.switch_on(id) }
+    :cut(a, b) => mesh.farm.cut(a, b)
+    :link(a, b) => mesh.farm.link(a, b)
+    :run(length) => run(edit mesh, length)
+    :settle(limit) => settle(edit mesh, limit)
+    :show => show(mesh)
+  }
+}
+
+fn say(now: Duration, news: Str) { Console.print("{report.clock(now)}  {news}") }
+
+fn load(edit mesh: Mesh, id: ValveId, version: Version, waterings: [Watering]) {
+  outcome = mesh.load(id, version, waterings)
+  held = mesh.held_by(id)
+  say(mesh.now, match outcome {
+    :loaded =>
+      "valve {id} loads schedule {version} ({held.piece_count.with_noun("piece", "pieces")})"
+    :not_newer => "valve {id} refuses schedule {version}, as it has {held.version}"
+    :switched_off => "valve {id} is off, so it can't load schedule {version}"
+  })
+}
+
+fn run(edit mesh: Mesh, length: Duration) {
+  before = mesh.counts
+  mesh.run(length)
+  say(mesh.now, "ran {report.length(length)}: {report.traffic(before, mesh.counts)}")
+}
+
+fn settle(edit mesh: Mesh, limit: Duration) {
+  (start, before) = (mesh.now, mesh.counts)
+  is_settled = mesh.settle(limit)
+  verdict = if is_settled { "settled in" } else { "not settled after" }
+  say(
+    mesh.now,
+    "{verdict} {report.length(mesh.now - start)}: {report.traffic(before, mesh.counts)}",
+  )
+  if not is_settled { fail Unsettled { behind: mesh.behind().size } }
+}
+
+fn show(mesh: Mesh) {
+  say(mesh.now, "{mesh.behind().size.with_noun("valve is", "valves are")} behind")
+  for line in report.map(mesh) { Console.print(line) }
+}

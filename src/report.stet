@@ -1,0 +1,62 @@
+// The text that the command prints.
+import ./mesh { Counts, Mesh }
+import ./schedule { ValveId }
+
+pub fn clock(now: Duration) -> Text {
+  seconds = now.seconds()
+  parts = [seconds / 3600 % 24, seconds / 60 % 60, seconds % 60]
+  "day {now / 24h + 1} {parts.map(part => part.zero_pad(2)).join(":")}"
+}
+
+// Writes a length as a script would, such as 1h30m.
+pub fn length(duration: Duration) -> Text {
+  var text = "", left = duration
+  for (unit, name) in [(24h, "d"), (1h, "h"), (1m, "m"), (1s, "s"), (1ms, "ms")] {
+    if left >= unit { text.add("{left / unit}{name}") }
+    left = left % unit
+  }
+
+  if text.is_empty() { "0s" } else { text }
+}
+
+pub fn traffic(before: Counts, after: Counts) -> Text {
+  var parts: List<Text> = [
+    (after.announcements - before.announcements).with_noun("announcement", "announcements"),
+    (after.requests - before.requests).with_noun("request", "requests"),
+    (after.pieces - before.pieces).with_noun("piece", "pieces"),
+  ]
+
+  crashes = after.crashes - before.crashes
+  if crashes > 0 {
+    parts.push("{crashes.with_noun("crash", "crashes")} ({after.tears - before.tears} mid-write)")
+  }
+
+  parts.join(", ")
+}
+
+// Draws the farm, a row on each line, with the number of the schedule that each valve runs.
+pub fn map(mesh: Mesh) -> List<Text> {
+  cells = List.filled_by(mesh.farm.size(), at => cell(mesh, at + 1))
+  width = cells.map(text => text.size).max() else panic("a farm has a valve")
+  cells.chunks(mesh.farm.columns).map(row => {
+    line = row.map(text => text.pad_start(width + 1)).join("")
+    copy line.trim_end()
+  })
+}
+
+fn cell(mesh: Mesh, id: ValveId) -> Text {
+  version = mesh.held_by(id).version
+  is_open = mesh.is_open(id) else return "({version})"
+  if is_open { " {version}*" } else { " {version} " }
+}
+
+test length {
+  0s           => "0s"
+  90m          => "1h30m"
+  49h + 1.005s => "2d1h1s5ms"
+}
+
+test clock {
+  0s                => "day 1 00:00:00"
+  47h + 59m + 59.9s => "day 2 23:59:59"
+}
