@@ -47,6 +47,15 @@ pub fn Bank.full_label(self) -> Label? {
 
 // Returns the schedule on these pages, if they pass its check.
 pub fn Bank.schedule(self) -> Schedule? {
+  // Each of its pieces comes from a page, and together they match the digest that they carry.
+  claim if result is some(found) {
+    every index, piece in found.pieces { @pages.get(index) is some(page) and page.piece == piece }
+  }
+
+  claim if result is some(found) {
+    schedule.digest_of(found.label.version, found.waterings()) == found.label.digest
+  }
+
   label = try @full_label()
   Schedule.checked(label, List.filled_by(label.piece_count, index => @pages[index].piece))
 }

@@ -23,6 +23,7 @@ pub type Timer {
 
   // No valve is hushed for ever.
   claim @quiet_rounds <= max_quiet_rounds
+  claim every method except [wake] { @quiet_rounds == old @quiet_rounds }
 
 pub fn Timer.start(now: Duration, edit rng: Rng) -> Timer {
   claim result.round == shortest_round
@@ -72,7 +73,8 @@ pub fn Timer.wake(edit self, now: Duration, edit rng: Rng) -> Bool {
   claim if result { old @is_turn_due(now) and @turn_at is none }
   claim if old @is_turn_due(now) and old @agreeing.size < enough_neighbors { result }
 
-  // Each quiet turn counts towards the limit.
+  // Each quiet turn counts towards the limit, and only speaking clears the count.
+  claim result or @quiet_rounds >= old @quiet_rounds
   claim if old @is_turn_due(now) and not result { @quiet_rounds == old @quiet_rounds + 1 }
 
   if now < @due_at() { return false }
