@@ -16,3 +16,16 @@
 4. Every valve with a radio path to the newest schedule ends up holding it, even after a long outage.
 5. Once the valves agree, the chatter dies down.
 6. A valve that hears a different version speaks up quickly again.
+
+## Other rules
+- A valve starts with schedule 0, which waters nothing.
+- A valve refuses a load unless its number is above the one that the valve runs. The script goes on.
+- A load restarts a valve that has crashed, and is never torn. A valve that's off can't be loaded.
+- A schedule only counts as reachable while some valve holds all of it. If its last holder dies
+  halfway, the others settle on the newest one that they can get.
+- A path may lead through a valve that has crashed, but not through one that's off.
+- Links work both ways, and the radio never alters a message. One that's on its way when its link is
+  cut still arrives.
+- The simulation starts at midnight, and valves know the time of day even after a crash. A valve
+  without power doesn't water. One that switches schedules follows the new one at once.
+- Valve numbers have 32 bits, and the simulated clock runs for 10,000 years.
