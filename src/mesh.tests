@@ -133,6 +133,26 @@ test "a schedule crosses a bridge whose two ends are hushed in every round" {
   expect mesh.settle(8 * 1024s + 10m) and mesh.all_hold(sample(1, 2))
 }
 
+// No valve breaks a rule by itself, so the next two tests tamper with one.
+test "the referee stops a run in which a valve switches to a schedule that nobody loaded" {
+  var mesh = Mesh.new(Farm.new(2, 1), 1)
+  mesh.load_sample(1, 1, 1)
+  mesh.queue(1m, 2, :arrival(1, Frozen.of(Message.piece(sample(2, 1).pieces[0]))))
+  mesh.run(59s)
+  expect mesh.run(1s) fails :never_loaded(2, 2)
+}
+
+test "the referee stops a run in which a valve restarts without the schedule that it had" {
+  var mesh = Mesh.new(Farm.new(2, 1), 1)
+  mesh.load_sample(1, 1, 2)
+  expect mesh.settle(1m)
+
+  // Valve 1 had it from the farmer, and valve 2 by radio.
+  id = each(1, 2)
+  mesh.crash(id, Flash {})
+  expect mesh.run(1m) fails :went_back(id, 1, 0)
+}
+
 type Spot = Int where 1 <= it <= 6
 type Few = Int where 1 <= it <= 4
 type Act = load(Spot, Few, Few) | off(Spot) | on(Spot) | cut(Spot, Spot) | link(Spot, Spot)
