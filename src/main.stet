@@ -24,7 +24,12 @@ fn stop(exit_code: u8, message: Str) -> u8 {
   io.report(exit_code, "spreader: {system.unquoted_line(message)}")
 }
 
+fn report_breach(breach: Breach) -> u8 { stop(3, "a rule was broken: {breach.message()}") }
+
 fn main() -> u8 {
+  // No script makes a valve break a rule, so no test of the whole command can reach this case.
+  claim if driver.play failed Breach(_) { result == 3 }
+
   options = cli.read<Options>("spreader") catch e { return cli.report(e) }
   input = read_script(options.script) catch e { return stop(2, "{e}") }
   text = input.utf8() else return stop(2, "the script isn't UTF-8")
@@ -35,7 +40,7 @@ fn main() -> u8 {
   driver.play(parsed, options.seed) catch e {
     return match e {
       Unsettled(late) => stop(1, "{late.behind.with_noun("valve is", "valves are")} still behind")
-      Breach(breach) => stop(3, "a rule was broken: {breach.message()}")
+      Breach(breach) => report_breach(breach)
     }
   }
 

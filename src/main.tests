@@ -90,3 +90,15 @@ test "a script can be a file, and a bad one exits with 2 before anything runs" w
     }
   })
 }
+
+test "a broken rule is named, and exits with 3" with scenarios {
+  (breach, message) = each(
+    (Breach.went_back(4, 2, 1), "valve 4 went back from schedule 2 to 1"),
+    (Breach.never_loaded(4, 2), "valve 4 runs a schedule 2 that nobody loaded"),
+  )
+
+  scenarios.run(() => report_breach(breach), autostart: false, () => {
+    expect run_command("")
+      == CommandResult { exit_code: 3, stderr: "spreader: a rule was broken: {message}\n" }
+  })
+}
