@@ -101,6 +101,35 @@ test "a long schedule gets through while valves keep crashing in the middle of s
   expect mesh.counts.tears > 50 and mesh.counts.crashes > mesh.counts.tears + 20
 }
 
+test "a tear can leave the last piece saved, lost or garbled, and only a saved one is run" {
+  (previous, next) = (sample(1, 1), sample(2, 1))
+  var saved = 0, lost = 0, garbled = 0
+  for seed in 0..40 {
+    var mesh = Mesh.new(Farm.new(2, 1, reach: 0), seed)
+    mesh.load_sample(1, 2, 1)
+    mesh.load_sample(2, 1, 1)
+    mesh.set_crashes(Crashes { tears: 100 })
+    mesh.deliver(2, 1, :piece(next.pieces[0]))
+    expect mesh.nodes[1].state is :crashed(_) and mesh.counts.tears == 1
+
+    pieces = mesh.nodes[1].flash().banks.flat_map(bank => bank.pages.map((_, page) => page.piece))
+    is_saved = pieces.has(next.pieces[0])
+    if is_saved { saved += 1 } else if pieces == previous.pieces { lost += 1 } else { garbled += 1 }
+    mesh.run(1m)
+    expect mesh.versions() == [2, if is_saved { 2 } else { 1 }]
+  }
+
+  expect saved > 0 and lost > 0 and garbled > 0
+}
+
+test "a message that saves nothing tears nothing" {
+  var mesh = Mesh.new(Farm.new(2, 1), 1)
+  mesh.load_sample(2, 1, 1)
+  mesh.set_crashes(Crashes { tears: 100 })
+  mesh.deliver(2, 1, each(Message.piece(sample(1, 1).pieces[0]), :announce(sample(2, 1).label)))
+  expect mesh.counts.crashes == 0
+}
+
 test "when the only holder dies halfway, the others agree on the newest that they can get" {
   var mesh = Mesh.new(Farm.new(3, 1), each(1..4))
   mesh.load_sample(1, 3, 100)
