@@ -33,6 +33,28 @@ test "a script's loads, refusals and maps are printed" with scenarios {
   })
 }
 
+test "the map shows who is watering at that time of day, and who has power" with scenarios {
+  input = """
+    farm 3 1
+    water 1-2 06:00 30m
+    water 3 06:30 30m
+    load 1 at 1
+    run 6h
+    off 1-2
+    show
+    on 1-2
+    show
+    run 24h30m
+    show
+    """
+
+  with_tool(() => {
+    printed = run_command("", input: input).stdout
+    expect printed.lines().filter(line => not line.starts_with("day"))
+      == [" (1) (1)  1", "  1*  1*  1", "  1   1   1*"]
+  })
+}
+
 test "a lone valve speaks once in each round" with scenarios {
   with_tool(() => {
     expect run_command("", input: "farm 1 1\nrun 1023s\nrun 2048s\nsettle 1s").stdout == lines([
@@ -82,6 +104,7 @@ test "a script can be a file, and a bad one exits with 2 before anything runs" w
     expect run_command("pair").stdout == "day 1 00:00:00  0 valves are behind\n  0   0\n"
     expect run_command("x")
       == CommandResult { exit_code: 2, stderr: "spreader: \"x\": no such file or folder\n" }
+    expect run_command("--seed x pair").exit_code == 2
     expect run_command("", input: [0xff])
       == CommandResult { exit_code: 2, stderr: "spreader: the script isn't UTF-8\n" }
     expect run_command("", input: "farm 2 1\nshow\noff 3") == CommandResult {

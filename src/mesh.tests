@@ -162,6 +162,54 @@ test "a schedule crosses a bridge whose two ends are hushed in every round" {
   expect mesh.settle(8 * 1024s + 10m) and mesh.all_hold(sample(1, 2))
 }
 
+test "a valve waters at its time of day, on every day, but not while it has no power" {
+  var mesh = Mesh.new(Farm.new(2, 1), 1)
+  expect mesh.load(1, 1, [Watering { valve: 2, start: 6 * 60 + 5, minutes: 30 }]) == :loaded
+  mesh.run(each(0s, 24h, 72h) + 6h + 5m - 1ms)
+  expect mesh.is_open(2) == false
+  mesh.run(1ms)
+  expect mesh.is_open(2) == true and mesh.is_open(1) == false
+
+  mesh.crash(2, mesh.nodes[1].flash())
+  expect mesh.is_open(2) is none
+  mesh.run(30m - 1ms)
+  expect mesh.is_open(2) == true
+  mesh.run(1ms)
+  expect mesh.is_open(2) == false
+}
+
+test "a load restarts a valve that has crashed, even if it's refused, and is never torn" {
+  var mesh = Mesh.new(Farm.new(1, 1), 1)
+  mesh.set_crashes(Crashes { tears: 100 })
+  mesh.crash(1, mesh.nodes[0].flash())
+  mesh.load_sample(1, 2, 3)
+  expect mesh.all_hold(sample(2, 3))
+
+  mesh.crash(1, mesh.nodes[0].flash())
+  expect mesh.load(1, 1, []) == :not_newer and mesh.all_hold(sample(2, 3))
+}
+
+test "a path leads through a valve that has crashed, and not through one that's off" {
+  var mesh = Mesh.new(Farm.new(3, 1), 1)
+  mesh.load_sample(1, 1, 1)
+  mesh.crash(2, mesh.nodes[1].flash())
+  expect mesh.behind() == [2, 3]
+
+  // It was due to restart, and now stays off.
+  mesh.switch_off(2)
+  mesh.run(1h)
+  expect mesh.behind() == [] and mesh.versions() == [1, 0, 0]
+}
+
+test "a message that's on its way when its link is cut still arrives" {
+  var mesh = Mesh.new(Farm.new(2, 1), 1)
+  mesh.load_sample(1, 1, 1)
+  mesh.broadcast(1, Frozen.of(Message.piece(sample(1, 1).pieces[0])))
+  mesh.farm.cut(1, 2)
+  mesh.run(10ms)
+  expect mesh.all_hold(sample(1, 1))
+}
+
 // No valve breaks a rule by itself, so the next two tests tamper with one.
 test "the referee stops a run in which a valve switches to a schedule that nobody loaded" {
   var mesh = Mesh.new(Farm.new(2, 1), 1)

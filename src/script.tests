@@ -62,6 +62,13 @@ test mistake_in {
   "farm 2 2\nfarm 2 2"                    => (2, :unknown_command)
   "farm 2 2\nrun"                         => (2, :unknown_command)
   "farm 2 2\noff 0"                       => (2, :bad_valve)
+  "farm 2 2\noff 1-x"                     => (2, :bad_valve)
+  "farm 2 2\nrun soon"                    => (2, :bad_period)
+  "farm 2 2\nwater 1 0600 5m"             => (2, :bad_start)
+  "farm 2 2\nwater 1 x:00 5m"             => (2, :bad_start)
+  "farm 2 2\nwater 1 06:xx 5m"            => (2, :bad_start)
+  "farm 2 2\nwater 1 06:60 5m"            => (2, :bad_start)
+  "farm 2 2\nwater 1 06:00 long"          => (2, :bad_minutes)
   "farm 2 2\noff 1-5"                     => (2, :bad_valve)
   "farm 2 2\noff 3-2"                     => (2, :backward_range)
   "farm 2 2\nlink 2 02"                   => (2, :same_valve)
