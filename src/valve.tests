@@ -99,6 +99,45 @@ test "an older schedule can't interrupt a fetch, but is taken once the holder ha
   expect valve.store.running == middle
 }
 
+test "a valve keeps asking a holder that keeps answering, and only then makes 20 more requests" {
+  next = sample(2, 3)
+  answer = each(Message.announce(next.label), :piece(next.pieces[0]))
+  var valve = valve_running(sample(1, 1)), now = 0s
+  valve.receive(now, 7, answer)
+
+  // Each answer comes after the 20th request, when the valve is about to give up.
+  for _ in 0..3 {
+    var asked = 0
+    while asked < 20 {
+      now = valve.due_at()
+      expect now < 1m
+      asked += requests_in(valve.wake(now)).size
+    }
+
+    valve.receive(now, 7, answer)
+  }
+
+  expect requests_in(valve.run_until(1h)).size == 20
+}
+
+test "word of another schedule, or from a neighbor that's also asking, doesn't keep a fetch going" {
+  next = sample(3, 2)
+  noise = each(
+    Message.announce(sample(2, 1).label),
+    :announce(sample(1, 1).label),
+    :request(Request { to: 7, label: next.label, indexes: [0] }),
+  )
+
+  var valve = valve_running(sample(1, 1)), asked = 0
+  valve.receive(0s, 7, :announce(next.label))
+  for second in 1..=60 {
+    asked += requests_in(valve.run_until(second * 1s)).count(request => request.label == next.label)
+    valve.receive(second * 1s, 8, noise)
+  }
+
+  expect asked == 20
+}
+
 test "the farmer's schedule needs a higher number" {
   var valve = valve_running(sample(2, 1))
   expect not valve.load(0s, each(sample(1, 1), sample(2, 1), sample(2, 1, each(1..5))))
