@@ -29,6 +29,10 @@ pub fn Bank.drop_spoiled_pages(edit self) {
   @pages.retain((_, page) => page.checksum == checksum_of(page.piece))
 }
 
+pub fn Bank.keep_pages_newer_than(edit self, label: Label) {
+  @pages.retain((_, page) => page.piece.label.is_newer_than(label))
+}
+
 pub fn Bank.has(self, label: Label, index: Int) -> Bool {
   @pages.get(index) is some(page) and page.piece.label == label
 }

@@ -42,6 +42,8 @@ pub fn Store.open(take flash: Flash) -> Store {
     }
   }
 
+  // An older schedule is dropped, so that later restarts needn't check it again.
+  flash.banks[1 - active].keep_pages_newer_than(running.label)
   flash.banks[1 - active].drop_spoiled_pages()
   var store = Store { running, flash, active }
   store.check_spare()
@@ -72,12 +74,14 @@ pub fn Store.install(edit self, schedule: Schedule) -> Bool {
   true
 }
 
-// A full spare is either switched to or erased. If it were left, a bad piece in it would never be
-// asked for again.
+// A spare that's full of a newer schedule is either switched to or erased. If it were left, a bad
+// piece in it would never be asked for again. One that's still full of an older schedule mustn't be
+// erased, since it may have pieces of a longer, newer one on its later pages.
 fn Store.check_spare(edit self) {
   spare = @spare()
-  if @flash.banks[spare].full_label() is none { return }
-  if @flash.banks[spare].schedule() is some(found) and @wants(found.label) {
+  label = @flash.banks[spare].full_label() else return
+  if not @wants(label) { return }
+  if @flash.banks[spare].schedule() is some(found) {
     @running = found
     @active = spare
   } else {

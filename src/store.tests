@@ -27,6 +27,17 @@ test "the old schedule runs until the last piece is in, and a restart loses no p
   expect store.running == next and Store.open(store.flash).running == next
 }
 
+test "a piece that's saved beside a shorter, older schedule is kept, even across a restart" {
+  next = sample(3, 2)
+  var store = store_running(sample(1, 1))
+  expect store.install(sample(2, 1)) and store.add(next.pieces[1])
+  expect store.missing(next.label, 16) == [0]
+
+  store = Store.open(store.flash)
+  expect store.missing(next.label, 16) == [0]
+  expect store.flash.banks[store.spare()].pages.keys() == [1]
+}
+
 test "an older schedule is refused, whole or in pieces" {
   var store = store_running(sample(5, 1))
   expect not store.add(sample(4, 1).pieces[0])

@@ -65,6 +65,18 @@ test "it waters by the old schedule until the last piece, and then tells its nei
   expect valve.run_until(1s) == [:announce(next.label)]
 }
 
+test "a valve switches on hearing each piece once, in any order, whatever it ran before" {
+  var valve = valve_running(sample(1, each(1..=4)))
+  expect valve.load(0s, sample(2, each(1, 3)))
+  next = sample(3, 3)
+  for index in each([0, 1, 2], [0, 2, 1], [1, 0, 2], [1, 2, 0], [2, 0, 1], [2, 1, 0]) {
+    expect valve.label().version == 2
+    valve.receive(0s, 7, :piece(next.pieces[index]))
+  }
+
+  expect valve.store.running.label == next.label
+}
+
 test "requests are merged, and only those for this valve and its schedule are answered" {
   running = sample(2, 4)
   var valve = valve_running(running)
