@@ -51,13 +51,9 @@ pub fn Bank.full_label(self) -> Label? {
 
 // Returns the schedule on these pages, if they pass its check.
 pub fn Bank.schedule(self) -> Schedule? {
-  // Each of its pieces comes from a page, and together they match the digest that they carry.
+  // Each of its pieces comes from a page.
   claim if result is some(found) {
     every index, piece in found.pieces { @pages.get(index) is some(page) and page.piece == piece }
-  }
-
-  claim if result is some(found) {
-    schedule.digest_of(found.label.version, found.waterings()) == found.label.digest
   }
 
   label = try @full_label()

@@ -28,6 +28,10 @@ pub type Schedule { pub readonly label: Label, pub readonly pieces: List<Piece> 
   claim @pieces.size == @label.piece_count
   claim every index, piece in @pieces { piece.label == @label and piece.index == index }
 
+  // Its waterings fit in a list and match its digest, so a valve that gets every piece can run it.
+  claim joined(@pieces).size <= 1 << 48
+  claim digest_of(@label.version, joined(@pieces)) == @label.digest
+
 // Any two different labels are ordered, so neighbors always agree on which of them is behind.
 pub fn Label.is_newer_than(self, other: Label) -> Bool {
   claim if @version != other.version { result == (@version > other.version) }
@@ -54,7 +58,7 @@ pub fn digest_of(version: Version, waterings: [Watering]) -> u64 {
 
 // Cuts the waterings into pieces. A schedule with no waterings has one empty piece.
 pub fn Schedule.new(version: Version, waterings: [Watering]) -> Schedule {
-  claim result.label.version == version
+  claim result.label.version == version and result.waterings() == waterings
 
   piece_count = max(waterings.size.ceil_div(waterings_per_piece), 1)
   label = Label { version, digest: digest_of(version, waterings), piece_count }
@@ -64,7 +68,26 @@ pub fn Schedule.new(version: Version, waterings: [Watering]) -> Schedule {
     waterings: waterings[index * waterings_per_piece..].first_items(waterings_per_piece),
   })
 
+  proof pieces_join_up(pieces, waterings, piece_count)
   Schedule { label, pieces }
+}
+
+proof fn pieces_join_up(pieces: [Piece], waterings: [Watering], count: Int) {
+  require 0 <= count <= pieces.size
+  require every index, piece in pieces {
+    index * waterings_per_piece <= waterings.size
+      and piece.waterings
+        == waterings[
+          index * waterings_per_piece..min((index + 1) * waterings_per_piece, waterings.size)
+        ]
+  }
+
+  claim joined(pieces[..count]) == waterings[..min(count * waterings_per_piece, waterings.size)]
+
+  if count > 0 {
+    pieces_join_up(pieces, waterings, count - 1)
+    prove pieces[..count] == pieces[..count - 1] + [pieces[count - 1]]
+  }
 }
 
 pub fn Schedule.blank() -> Schedule { Schedule.new(0, []) }
@@ -72,8 +95,10 @@ pub fn Schedule.blank() -> Schedule { Schedule.new(0, []) }
 // Returns none unless these are all the pieces that the label names, in order and undamaged.
 pub fn Schedule.checked(label: Label, take pieces: List<Piece>) -> Schedule? {
   claim if result is some(schedule) { schedule.label == label and schedule.pieces == old pieces }
-  claim if result is some(schedule) {
-    digest_of(label.version, schedule.waterings()) == label.digest
+
+  // It accepts the pieces of any schedule.
+  claim every whole: Schedule {
+    if whole.label == label and whole.pieces == old pieces { result == whole }
   }
 
   if pieces.size != label.piece_count { return none }
@@ -85,7 +110,13 @@ pub fn Schedule.checked(label: Label, take pieces: List<Piece>) -> Schedule? {
   Schedule { label, pieces }
 }
 
-fn waterings_in(pieces: [Piece]) -> List<Watering> { pieces.flat_map(piece => piece.waterings) }
+spec fn joined(pieces: [Piece]) -> [Watering] { pieces.flat_map(piece => piece.waterings) }
+
+fn waterings_in(pieces: [Piece]) -> List<Watering> {
+  claim result == joined(pieces)
+
+  pieces.flat_map(piece => piece.waterings)
+}
 
 pub fn Schedule.waterings(self) -> List<Watering> { waterings_in(@pieces) }
 
