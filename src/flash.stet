@@ -25,6 +25,18 @@ pub fn Bank.write(edit self, piece: Piece) {
   @pages[piece.index] = Page { piece, checksum: checksum_of(piece) }
 }
 
+pub fn Bank.write_all(edit self, whole: Schedule) {
+  claim @has_all(whole.label) and @agrees_with(whole)
+
+  for at, piece in whole.pieces {
+    invariant every index in 0..at {
+      @pages.get(index) is some(page) and page.piece == whole.pieces[index]
+    }
+
+    @write(piece)
+  }
+}
+
 pub fn Bank.drop_spoiled_pages(edit self) {
   @pages.retain((_, page) => page.checksum == checksum_of(page.piece))
 }
@@ -39,6 +51,11 @@ pub fn Bank.has(self, label: Label, index: Int) -> Bool {
 
 // Returns the label if the bank has a page for each of its pieces.
 pub fn Bank.full_label(self) -> Label? {
+  claim if result is some(full) { @has_all(full) }
+  claim every full: Label {
+    if @has_all(full) { result == full }
+  }
+
   label = (try @pages.get(0)).piece.label
 
   // The last pieces usually arrive last, so a gap is found soonest from that end.
@@ -49,11 +66,33 @@ pub fn Bank.full_label(self) -> Label? {
   label
 }
 
+pub fn Bank.is_full_of_newer_than(self, label: Label) -> Bool {
+  @full_label() is some(full) and full.is_newer_than(label)
+}
+
+// Every page that carries this schedule's label has the right piece on it.
+pub spec fn Bank.agrees_with(self, whole: Schedule) -> Bool {
+  every index, piece in whole.pieces {
+    if @has(whole.label, index) { @pages[index].piece == piece }
+  }
+}
+
+pub spec fn Bank.has_all(self, label: Label) -> Bool {
+  every index in 0..label.piece_count { @has(label, index) }
+}
+
 // Returns the schedule on these pages, if they pass its check.
 pub fn Bank.schedule(self) -> Schedule? {
   // Each of its pieces comes from a page.
   claim if result is some(found) {
     every index, piece in found.pieces { @pages.get(index) is some(page) and page.piece == piece }
+  }
+
+  claim if result is some(found) { @full_label() == found.label }
+
+  // A schedule whose pieces are all there is always found.
+  claim every whole: Schedule {
+    if @has_all(whole.label) and @agrees_with(whole) { result == whole }
   }
 
   label = try @full_label()

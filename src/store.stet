@@ -12,6 +12,9 @@ pub type Store { pub readonly running: Schedule, pub readonly flash: Flash, acti
   // A schedule is saved, and passes the check, before it runs.
   claim @flash.banks[@active].schedule() == @running or @running == Schedule.blank()
 
+  // No newer schedule is left lying whole in the flash, so there's always a piece to ask for.
+  claim every side in 0..2 { not @flash.banks[side].is_full_of_newer_than(@running.label) }
+
   // The running schedule never goes back, and no call writes to the bank that it was in.
   claim every method {
     not (old @running.label).is_newer_than(@running.label)
@@ -34,6 +37,21 @@ pub fn Store.open(take flash: Flash) -> Store {
     if (old flash).banks[side].schedule() is some(saved) { not result.wants(saved.label) }
   }
 
+  (running, active) = newest_in(flash)
+  tidy(edit flash.banks[1 - active], running.label)
+
+  // If neither bank passed the check, this one may be full of bad pieces too.
+  if flash.banks[active].is_full_of_newer_than(running.label) { flash.banks[active] = Bank {} }
+  Store { running, flash, active }
+}
+
+fn newest_in(flash: Flash) -> (Schedule, Side) {
+  claim not Schedule.blank().label.is_newer_than(result.0.label)
+  claim flash.banks[result.1].schedule() == result.0 or result.0 == Schedule.blank()
+  claim every side in 0..2 {
+    if flash.banks[side].schedule() is some(saved) { not saved.label.is_newer_than(result.0.label) }
+  }
+
   var running = Schedule.blank(), active: Side = 0
   for side in 0..2 {
     if flash.banks[side].schedule() is some(found) and found.label.is_newer_than(running.label) {
@@ -42,60 +60,78 @@ pub fn Store.open(take flash: Flash) -> Store {
     }
   }
 
-  // An older schedule is dropped, so that later restarts needn't check it again.
-  flash.banks[1 - active].keep_pages_newer_than(running.label)
-  flash.banks[1 - active].drop_spoiled_pages()
-  var store = Store { running, flash, active }
-  store.check_spare()
-  store
+  (running, active)
+}
+
+// Keeps only the good pieces of newer schedules, so that later restarts have less to check.
+fn tidy(edit spare: Bank, running: Label) {
+  claim not spare.is_full_of_newer_than(running)
+
+  spare.keep_pages_newer_than(running)
+  spare.drop_spoiled_pages()
+  if spare.is_full_of_newer_than(running) { spare = Bank {} }
 }
 
 fn Store.spare(self) -> Side { 1 - @active }
 
 pub fn Store.wants(self, label: Label) -> Bool { label.is_newer_than(@running.label) }
 
+// Returns whether that piece of a newer schedule has been saved.
+pub fn Store.has(self, label: Label, index: Int) -> Bool {
+  @flash.banks[@spare()].has(label, index)
+}
+
 // Saves a piece of a newer schedule, and switches to that schedule if it's now whole. Returns false
 // if the piece was of no use.
 pub fn Store.add(edit self, piece: Piece) -> Bool {
-  if not @wants(piece.label) or @flash.banks[@spare()].has(piece.label, piece.index) {
-    return false
-  }
-
+  if not @wants(piece.label) or @has(piece.label, piece.index) { return false }
   @flash.banks[@spare()].write(piece)
-  @check_spare()
+  check_spare(edit @flash, edit @running, edit @active)
   true
 }
 
 // Saves a whole schedule and switches to it. Returns false unless it's newer than the running one.
 pub fn Store.install(edit self, schedule: Schedule) -> Bool {
+  claim result == old @wants(schedule.label)
+  claim if result { @running == schedule } else { identical(self, old self) }
+
   if not @wants(schedule.label) { return false }
-  for piece in schedule.pieces { @flash.banks[@spare()].write(piece) }
-  @check_spare()
+  @flash.banks[@spare()].write_all(schedule)
+  check_spare(edit @flash, edit @running, edit @active)
   true
 }
 
 // A spare that's full of a newer schedule is either switched to or erased. If it were left, a bad
 // piece in it would never be asked for again. One that's still full of an older schedule mustn't be
 // erased, since it may have pieces of a longer, newer one on its later pages.
-fn Store.check_spare(edit self) {
-  spare = @spare()
-  label = @flash.banks[spare].full_label() else return
-  if not @wants(label) { return }
-  if @flash.banks[spare].schedule() is some(found) {
-    @running = found
-    @active = spare
+fn check_spare(edit flash: Flash, edit running: Schedule, edit active: Side) {
+  proved require not flash.banks[active].is_full_of_newer_than(running.label)
+  claim every side in 0..2 { not flash.banks[side].is_full_of_newer_than(running.label) }
+
+  spare = 1 - active
+  if not flash.banks[spare].is_full_of_newer_than(running.label) { return }
+  if flash.banks[spare].schedule() is some(found) {
+    running = found
+    active = spare
   } else {
-    @flash.banks[spare] = Bank {}
+    flash.banks[spare] = Bank {}
   }
 }
 
 // Returns the indexes of the first few pieces that haven't been saved yet.
 pub fn Store.missing(self, label: Label, at_most: Size) -> List<Size> {
+  claim result.size <= at_most
+  claim every index in result { index < label.piece_count and not @has(label, index) }
+  claim if @wants(label) and at_most > 0 { result.size > 0 }
+
   var indexes = List<Size>()
   for index in 0..label.piece_count {
+    invariant indexes.size > 0 or every earlier in 0..index { @has(label, earlier) }
+
     if indexes.size == at_most { break }
-    if not @flash.banks[@spare()].has(label, index) { indexes.push(index) }
+    if not @has(label, index) { indexes.push(index) }
   }
 
+  prove if @wants(label) { not @flash.banks[@spare()].has_all(label) }
   indexes
 }

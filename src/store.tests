@@ -53,6 +53,15 @@ test "after a bad piece fails the check, the schedule is fetched again" {
   expect store.missing(next.label, 16) == [0, 1] and store.missing(next.label, 1) == [0]
 }
 
+test "a bank that's full of bad pieces at a restart is never in the way" {
+  bad = sample(5, 1)
+  var flash = Flash {}
+  flash.banks[each(0, 1)].write(Piece { ..bad.pieces[0], waterings: [] })
+  var store = Store.open(flash)
+  expect store.running == Schedule.blank() and store.missing(bad.label, 16) == [0]
+  expect store.install(sample(1, 1)) and store.missing(bad.label, 16) == [0]
+}
+
 test "a page that a power cut spoiled is the only one that's fetched again" {
   next = sample(2, 3)
   var store = store_running(sample(1, 2))
@@ -60,6 +69,10 @@ test "a page that a power cut spoiled is the only one that's fetched again" {
   var flash = copy store.flash
   flash.banks[store.spare()].pages[1].piece.waterings.clear()
   expect Store.open(flash).missing(next.label, 16) == [1, 2]
+
+  // That's so even if every page has been written.
+  flash.banks[store.spare()].write(next.pieces[2])
+  expect Store.open(flash).missing(next.label, 16) == [1]
 }
 
 type Pick = Int where 0 <= it <= 3

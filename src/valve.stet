@@ -63,6 +63,9 @@ pub fn Valve.is_open(self, minute: MinuteOfDay) -> Bool { @store.running.opens(@
 
 // Takes a schedule from the farmer. Returns false unless its number is above the running one's.
 pub fn Valve.load(edit self, now: Duration, schedule: Schedule) -> Bool {
+  claim result == (schedule.label.version > old @label().version)
+  claim if result { @store.running == schedule } else { identical(@store, old @store) }
+
   if schedule.label.version <= @label().version or not @store.install(schedule) { return false }
   @begin_new_schedule(now)
   true
