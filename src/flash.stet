@@ -22,6 +22,14 @@ fn checksum_of(piece: Piece) -> u32 {
 }
 
 pub fn Bank.write(edit self, piece: Piece) {
+  claim @pages.get(piece.index) is some(page) and page.piece == piece
+  claim every index: Int {
+    index == piece.index or @pages.get(index) == (old @pages).get(index)
+  }
+
+  // It can't fill the bank with some other schedule.
+  claim if @full_label() is some(full) { full == piece.label or (old self).has_all(full) }
+
   @pages[piece.index] = Page { piece, checksum: checksum_of(piece) }
 }
 

@@ -120,6 +120,8 @@ fn waterings_in(pieces: [Piece]) -> List<Watering> {
 
 pub fn Schedule.waterings(self) -> List<Watering> { waterings_in(@pieces) }
 
+pub spec fn Schedule.has(self, piece: Piece) -> Bool { @pieces.get(piece.index) == piece }
+
 pub fn Schedule.opens(self, valve: ValveId, minute: MinuteOfDay) -> Bool {
   @waterings().any(watering => watering.valve == valve and watering.covers(minute))
 }

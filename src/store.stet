@@ -81,11 +81,46 @@ pub fn Store.has(self, label: Label, index: Int) -> Bool {
   @flash.banks[@spare()].has(label, index)
 }
 
+pub proof fn a_piece_is_missing(store: Store, label: Label) {
+  require store.wants(label)
+
+  claim any index in 0..label.piece_count { not store.has(label, index) }
+
+  prove not store.flash.banks[store.spare()].has_all(label)
+}
+
+// The schedule is newer than the running one, and no wrong piece has been saved under its label.
+pub spec fn Store.is_ready_for(self, next: Schedule) -> Bool {
+  @wants(next.label) and @flash.banks[@spare()].agrees_with(next)
+}
+
+// This is `before` with one more piece of `next`, unless that piece made it switch.
+pub spec fn Store.has_gained(self, before: Store, next: Schedule, piece: Piece) -> Bool {
+  @running == next
+    or (@running == before.running
+      and @is_ready_for(next)
+      and @has(next.label, piece.index)
+      and every index in 0..next.label.piece_count {
+        if before.has(next.label, index) { @has(next.label, index) }
+      })
+}
+
 // Saves a piece of a newer schedule, and switches to that schedule if it's now whole. Returns false
 // if the piece was of no use.
 pub fn Store.add(edit self, piece: Piece) -> Bool {
+  claim if not result { identical(self, old self) }
+  claim every next: Schedule {
+    if old @is_ready_for(next) and next.has(piece) { @has_gained(old self, next, piece) }
+  }
+
   if not @wants(piece.label) or @has(piece.label, piece.index) { return false }
   @flash.banks[@spare()].write(piece)
+  spec written = @flash.banks[@spare()]
+  prove if written.is_full_of_newer_than(@running.label) { written.has_all(piece.label) }
+  prove every next: Schedule {
+    if old @is_ready_for(next) and next.has(piece) { written.agrees_with(next) }
+  }
+
   check_spare(edit @flash, edit @running, edit @active)
   true
 }
@@ -107,6 +142,11 @@ pub fn Store.install(edit self, schedule: Schedule) -> Bool {
 fn check_spare(edit flash: Flash, edit running: Schedule, edit active: Side) {
   proved require not flash.banks[active].is_full_of_newer_than(running.label)
   claim every side in 0..2 { not flash.banks[side].is_full_of_newer_than(running.label) }
+  claim if (old flash).banks[1 - old active].is_full_of_newer_than((old running).label) {
+    if (old flash).banks[1 - old active].schedule() is some(found) { running == found }
+  } else {
+    identical(flash, old flash) and running == old running and active == old active
+  }
 
   spare = 1 - active
   if not flash.banks[spare].is_full_of_newer_than(running.label) { return }

@@ -1,5 +1,7 @@
 // The rules that each valve follows. A valve is a plain value: its caller passes in the time and
 // what the radio heard, calls `wake` at `due_at`, and broadcasts what that returns.
+part valve_proofs
+
 import random { Rng }
 import ./flash { Flash }
 import ./schedule { Label, MinuteOfDay, Piece, Schedule, ValveId }
@@ -72,6 +74,18 @@ pub fn Valve.load(edit self, now: Duration, schedule: Schedule) -> Bool {
 }
 
 pub fn Valve.receive(edit self, now: Duration, from: ValveId, message: Message) {
+  // Each piece of a newer schedule is kept, until the last one makes it switch.
+  claim every next: Schedule {
+    if old @is_ready_for(next) and leaves_room_for(message, next, old @label()) {
+      (@store.running == next or @is_ready_for(next))
+        and if message is :piece(piece) and next.has(piece) {
+          @store.has_gained(old @store, next, piece)
+        } else {
+          identical(@store, old @store)
+        }
+    }
+  }
+
   if message.label() != @label() { @timer.hear_different(now, edit @rng) }
   match message {
     :announce(label) if label == @label() => @timer.hear_same(from)
@@ -128,6 +142,7 @@ pub fn Valve.due_at(self) -> Duration {
 // Returns the messages to broadcast now.
 pub fn Valve.wake(edit self, now: Duration) -> List<Message> {
   claim identical(@store, old @store)
+  claim if @fetch is some(fetch) { (old @fetch) is some(was) and fetch.label == was.label }
 
   var messages = List<Message>()
   if @timer.wake(now, edit @rng) { messages.push(:announce(@label())) }

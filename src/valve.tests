@@ -77,6 +77,43 @@ test "a valve switches on hearing each piece once, in any order, whatever it ran
   expect valve.store.running.label == next.label
 }
 
+// A real valve meets the conditions of this proof, so it isn't about nothing.
+test "between the pieces, a valve may hear other things and even give up asking" {
+  (running, next) = (sample(2, 1), sample(4, 2))
+  expect switches_once_sent_every_piece(
+    valve_running(running),
+    next,
+    [
+      :hear(0s, 7, :piece(next.pieces[1])),
+      :hear(0s, 8, :announce(sample(3, 1).label)),
+      :hear(0s, 9, :piece(sample(1, 2).pieces[1])),
+    ]
+      + List.filled_by(30, second => Event.wake(second * 1s))
+      + [:hear(1h, 7, :piece(next.pieces[0]))],
+  )
+}
+
+type Length = Int where 1 <= it <= 5
+
+test "crashes between the pieces don't make a valve need any of them twice" (
+  seed: u32,
+  lengths: [Length; 4],
+) {
+  var valve = Valve.boot(1, Flash {}, 0s, random.new(1)), rng = random.new(seed)
+  for at, length in lengths {
+    next = sample(at + 1, length)
+    var pieces = copy next.pieces
+    rng.shuffle(edit pieces)
+    for piece in pieces {
+      if rng.below(3) == 0 { valve = Valve.boot(1, valve.store.flash, 0s, random.new(1)) }
+      expect valve.label().version == at
+      valve.receive(0s, 7, :piece(piece))
+    }
+
+    expect valve.store.running == next
+  }
+}
+
 test "requests are merged, and only those for this valve and its schedule are answered" {
   running = sample(2, 4)
   var valve = valve_running(running)
