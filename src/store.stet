@@ -109,6 +109,7 @@ pub spec fn Store.has_gained(self, before: Store, next: Schedule, piece: Piece) 
 // if the piece was of no use.
 pub fn Store.add(edit self, piece: Piece) -> Bool {
   claim if not result { identical(self, old self) }
+  claim @running == old @running or @running.label == piece.label
   claim every next: Schedule {
     if old @is_ready_for(next) and next.has(piece) { @has_gained(old self, next, piece) }
   }

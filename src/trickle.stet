@@ -11,6 +11,9 @@ pub const enough_neighbors = 2
 // can each be hushed by their own side in every round, and never find out that they differ.
 pub const max_quiet_rounds = 7
 
+// Sums of Durations stop growing some time after this, so claims about the future end here.
+pub const end_of_time = 30_000 * 365 * 24h
+
 pub type Timer {
   round: Duration,
   ends_at: Duration,
@@ -20,13 +23,15 @@ pub type Timer {
   quiet_rounds: Size = 0,
 }
   claim shortest_round <= @round <= longest_round
+  claim if @turn_at is some(at) { at < @ends_at or (at == @ends_at and at > end_of_time) }
+  claim @agreeing.size < 2 or @agreeing[0] != @agreeing[1]
 
   // No valve is hushed for ever.
   claim @quiet_rounds <= max_quiet_rounds
   claim every method except [wake] { @quiet_rounds == old @quiet_rounds }
 
 pub fn Timer.start(now: Duration, edit rng: Rng) -> Timer {
-  claim result.round == shortest_round
+  claim result.is_new(now)
 
   new_round(shortest_round, now, 0, edit rng)
 }
@@ -39,6 +44,24 @@ fn new_round(round: Duration, now: Duration, quiet_rounds: Size, edit rng: Rng) 
 }
 
 spec fn Timer.is_turn_due(self, now: Duration) -> Bool { @turn_at is some(at) and at <= now }
+
+// It began a shortest round at `now`, and has its turn to come.
+pub spec fn Timer.is_new(self, now: Duration) -> Bool {
+  @round == shortest_round
+    and @ends_at == now + shortest_round
+    and @turn_at is not none
+    and @agreeing.is_empty()
+}
+
+// This holds of any timer whose clock hasn't gone back.
+pub spec fn Timer.has_begun_by(self, now: Duration) -> Bool { @ends_at <= now + @round }
+
+// It has a turn by the deadline, in this round or the next, and only `ally` has agreed before that.
+pub spec fn Timer.will_speak_by(self, deadline: Duration, ally: ValveId) -> Bool {
+  is_in_this_round = @turn_at is some(at) and at <= deadline and @agreeing.all(id => id == ally)
+  is_in_next_round = @is_disputed and @ends_at + shortest_round <= deadline
+  @round == shortest_round and (is_in_this_round or is_in_next_round)
+}
 
 // Returns when `wake` should next be called.
 pub fn Timer.due_at(self) -> Duration { @turn_at else @ends_at }

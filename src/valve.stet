@@ -54,6 +54,7 @@ pub type Valve {
 // The flash is all that a valve has left after a crash.
 pub fn Valve.boot(id: ValveId, take flash: Flash, now: Duration, take rng: Rng) -> Valve {
   claim result.store.running == Store.open(old flash).running
+  claim result.timer.has_begun_by(now)
 
   timer = Timer.start(now, edit rng)
   Valve { id, store: Store.open(flash), timer, rng }
@@ -67,6 +68,7 @@ pub fn Valve.is_open(self, minute: MinuteOfDay) -> Bool { @store.running.opens(@
 pub fn Valve.load(edit self, now: Duration, schedule: Schedule) -> Bool {
   claim result == (schedule.label.version > old @label().version)
   claim if result { @store.running == schedule } else { identical(@store, old @store) }
+  claim if old @timer.has_begun_by(now) { @timer.has_begun_by(now) }
 
   if schedule.label.version <= @label().version or not @store.install(schedule) { return false }
   @begin_new_schedule(now)
@@ -86,6 +88,27 @@ pub fn Valve.receive(edit self, now: Duration, from: ValveId, message: Message) 
     }
   }
 
+  claim if old @timer.has_begun_by(now) { @timer.has_begun_by(now) }
+
+  // A different version or a switch sets a deadline to speak, and only agreement can put it off.
+  claim every ally: ValveId {
+    if message.label() != old @label() and old @timer.has_begun_by(now) {
+      @timer.will_speak_by(now + 2s, ally)
+    }
+  }
+
+  claim every ally: ValveId {
+    if @label() != old @label() { @timer.will_speak_by(now + 1s, ally) }
+  }
+
+  claim every deadline: Duration, ally: ValveId {
+    if old @timer.will_speak_by(deadline, ally)
+        and @label() == old @label()
+        and (message != :announce(@label()) or from == ally) {
+      @timer.will_speak_by(deadline, ally)
+    }
+  }
+
   if message.label() != @label() { @timer.hear_different(now, edit @rng) }
   match message {
     :announce(label) if label == @label() => @timer.hear_same(from)
@@ -99,6 +122,16 @@ pub fn Valve.receive(edit self, now: Duration, from: ValveId, message: Message) 
 }
 
 fn Valve.hear_holder(edit self, now: Duration, holder: ValveId, label: Label) {
+  // Any word from a holder of the newest schedule that it knows of renews the valve's patience.
+  claim if @store.wants(label) and not (old self).is_fetching_newer_than(label) {
+    @fetch is some(fetch)
+      and fetch.label == label
+      and fetch.holder == holder
+      and fetch.unanswered == 0
+  } else {
+    @fetch == old @fetch
+  }
+
   if not @store.wants(label) { return }
   if edit @fetch is some(fetch) and not label.is_newer_than(fetch.label) {
     if label == fetch.label { fetch = Fetch { ..fetch, holder, unanswered: 0 } }
@@ -109,6 +142,8 @@ fn Valve.hear_holder(edit self, now: Duration, holder: ValveId, label: Label) {
 }
 
 fn Valve.hear_piece(edit self, now: Duration, piece: Piece) {
+  claim if @label() == old @label() { identical(@timer, old @timer) } else { @timer.is_new(now) }
+
   edit fetch = @fetch else return
   if piece.label != fetch.label or not @store.add(piece) { return }
   fetch.ask_at = now + ask_wait(edit @rng)
@@ -143,6 +178,15 @@ pub fn Valve.due_at(self) -> Duration {
 pub fn Valve.wake(edit self, now: Duration) -> List<Message> {
   claim identical(@store, old @store)
   claim if @fetch is some(fetch) { (old @fetch) is some(was) and fetch.label == was.label }
+  claim if old @timer.has_begun_by(now) { @timer.has_begun_by(now) }
+
+  // If it's woken on time, it keeps any deadline to speak, and isn't due again at once.
+  claim if now == old @due_at() and now <= trickle.end_of_time { @due_at() > now }
+  claim every deadline: Duration, ally: ValveId {
+    if old @timer.will_speak_by(deadline, ally) and now <= old @due_at() {
+      result.has(:announce(@label())) or @timer.will_speak_by(deadline, ally)
+    }
+  }
 
   var messages = List<Message>()
   if @timer.wake(now, edit @rng) { messages.push(:announce(@label())) }

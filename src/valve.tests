@@ -39,6 +39,23 @@ test "a valve that has gone quiet speaks within a second of hearing any other ve
   expect valve.run_until(2h + 1s).has(:announce(sample(2, 1).label))
 }
 
+// A real valve meets the conditions of this proof too.
+test "neighbors that agreed earlier, and one that keeps agreeing, can't hush news of a dispute" {
+  var valve = valve_running(sample(2, 1))
+  now = each(100ms, 999ms, 2h)
+  _ = valve.run_until(now)
+  for neighbor in [7, 8] { valve.receive(now, neighbor, :announce(valve.label())) }
+
+  news = Heard { at: now, from: 9, message: :announce(each(sample(1, 1), sample(3, 1)).label) }
+  echoes = List.filled_by(20, tenths => Heard {
+    at: now + tenths * 100ms,
+    from: 7,
+    message: :announce(valve.label()),
+  })
+
+  expect speaks_up_quickly(valve, news, echoes, ally: 7)
+}
+
 test "two neighbors that say the same thing keep a valve quiet" {
   var valve = valve_running(sample(2, 1))
   for neighbor in [7, 8] { valve.receive(0s, neighbor, :announce(valve.label())) }

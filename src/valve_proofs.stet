@@ -6,8 +6,11 @@ pub type Event = hear(Duration, ValveId, Message) | wake(Duration)
 
 // The valve lacks this schedule, has saved no wrong piece of it, and isn't fetching a newer one.
 spec fn Valve.is_ready_for(self, next: Schedule) -> Bool {
-  @store.is_ready_for(next)
-    and not (@fetch is some(fetch) and fetch.label.is_newer_than(next.label))
+  @store.is_ready_for(next) and not @is_fetching_newer_than(next.label)
+}
+
+spec fn Valve.is_fetching_newer_than(self, label: Label) -> Bool {
+  @fetch is some(fetch) and fetch.label.is_newer_than(label)
 }
 
 // The message is a true piece of `next`, or else can't take the valve on to another schedule.
@@ -54,4 +57,36 @@ pub fn switches_once_sent_every_piece(take valve: Valve, next: Schedule, events:
 
   proof store.a_piece_is_missing(valve.store, next.label)
   false
+}
+
+// A script's clock stops well before this, and a Duration's sums are exact up to here.
+pub type Time = Duration where 0s <= it <= 20_000 * 365 * 24h
+pub data Heard { at: Time, from: ValveId, message: Message }
+
+// Rule 6: a valve that hears a different version announces its own within 2 s, whatever it hears
+// next, unless two neighbors say the same for it. One of them, `ally`, isn't enough. If it switches
+// schedules first, it has 1 s from then.
+pub fn speaks_up_quickly(take valve: Valve, first: Heard, later: [Heard], ally: ValveId) -> Bool {
+  proved require valve.timer.has_begun_by(first.at) and first.message.label() != valve.label()
+  claim result
+
+  valve.receive(first.at, first.from, first.message)
+  var deadline = first.at + 2s, done = 0
+  loop {
+    invariant 0 <= done <= later.size
+    invariant valve.timer.will_speak_by(deadline, ally)
+    invariant deadline <= trickle.end_of_time
+    decreases (later.size - done, deadline.micros() - valve.due_at().micros())
+
+    (own, now) = (valve.label(), valve.due_at())
+    if now > deadline { return false }
+    if later.get(done) is some(heard) and heard.at <= now {
+      if heard.message == :announce(own) and heard.from != ally { return true }
+      valve.receive(heard.at, heard.from, heard.message)
+      if valve.label() != own { deadline = heard.at + 1s }
+      done += 1
+    } else if valve.wake(now).has(:announce(own)) {
+      return true
+    }
+  }
 }
