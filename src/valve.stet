@@ -151,6 +151,12 @@ fn Valve.hear_piece(edit self, now: Duration, piece: Piece) {
 }
 
 fn Valve.hear_request(edit self, now: Duration, request: Request) {
+  // It owes each piece that it's asked for, and still owes the earlier ones.
+  claim (old @owed).is_prefix_of(@owed)
+  claim if request.to == @id and request.label == @label() {
+    every index in request.indexes { index >= request.label.piece_count or @owed.has(index) }
+  }
+
   if request.to != @id or request.label != @label() { return }
   if @owed.is_empty() { @send_at = now + gap_between_pieces }
   for index in request.indexes {
@@ -176,6 +182,16 @@ pub fn Valve.due_at(self) -> Duration {
 
 // Returns the messages to broadcast now.
 pub fn Valve.wake(edit self, now: Duration) -> List<Message> {
+  // It announces and sends only the schedule that it runs, so its pieces are true ones.
+  claim every message in result {
+    match message {
+      :announce(label) => label == @label()
+      :piece(piece) => @store.running.has(piece)
+      :request(request) =>
+        (old @fetch) is some(fetch) and request.label == fetch.label and request.to == fetch.holder
+    }
+  }
+
   claim identical(@store, old @store)
   claim if @fetch is some(fetch) { (old @fetch) is some(was) and fetch.label == was.label }
   claim if old @timer.has_begun_by(now) { @timer.has_begun_by(now) }
@@ -210,6 +226,12 @@ fn Valve.next_request(edit self, now: Duration) -> Request? {
 }
 
 fn Valve.next_piece(edit self, now: Duration) -> Piece? {
+  claim if not (old @owed).is_empty() and now >= old @send_at {
+    result == @store.running.pieces[(old @owed)[0]] and @owed == (old @owed)[1..]
+  } else {
+    result is none and @owed == old @owed
+  }
+
   if @owed.is_empty() or now < @send_at { return none }
   @send_at = now + gap_between_pieces
   @store.running.pieces[@owed.remove(0)]
