@@ -15,8 +15,8 @@ pub const max_quiet_rounds = 7
 pub const end_of_time = 30_000 * 365 * 24h
 
 pub type Timer {
-  round: Duration,
-  ends_at: Duration,
+  pub readonly round: Duration,
+  pub readonly ends_at: Duration,
   turn_at: Duration?,            // This is none once the turn has passed.
   agreeing: List<ValveId> = [],  // These are distinct, so a repeated message counts once.
   is_disputed: Bool = false,
@@ -44,6 +44,11 @@ fn new_round(round: Duration, now: Duration, quiet_rounds: Size, edit rng: Rng) 
 }
 
 spec fn Timer.is_turn_due(self, now: Duration) -> Bool { @turn_at is some(at) and at <= now }
+
+pub spec fn Timer.has_had_turn(self) -> Bool { @turn_at is none }
+
+// It has heard no different version in this round.
+pub spec fn Timer.is_calm(self) -> Bool { not @is_disputed }
 
 // It began a shortest round at `now`, and has its turn to come.
 pub spec fn Timer.is_new(self, now: Duration) -> Bool {
@@ -95,6 +100,9 @@ pub fn Timer.wake(edit self, now: Duration, edit rng: Rng) -> Bool {
   // It speaks only in its turn, and then unless enough neighbors have agreed.
   claim if result { old @is_turn_due(now) and @turn_at is none }
   claim if old @is_turn_due(now) and old @agreeing.size < enough_neighbors { result }
+  claim if old @agreeing.size >= enough_neighbors and old @quiet_rounds < max_quiet_rounds {
+    not result
+  }
 
   // Each quiet turn counts towards the limit, and only speaking clears the count.
   claim result or @quiet_rounds >= old @quiet_rounds

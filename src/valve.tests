@@ -62,6 +62,18 @@ test "two neighbors that say the same thing keep a valve quiet" {
   expect valve.run_until(1s) == []
 }
 
+// A real valve meets the conditions of this proof too.
+test "a valve that hears only its own version lengthens its rounds" {
+  valve = valve_running(sample(2, 1))
+  events = List.filled_by(3000, second => if second % 7 == 0 {
+    Event.hear(second * 1s, 7, :announce(valve.label()))
+  } else {
+    :wake(second * 1s)
+  })
+
+  expect quiets_down(valve, events)
+}
+
 test "a valve asks the holder that it heard last, for just what it lacks" {
   next = sample(2, 20)
   var valve = valve_running(sample(1, 1))

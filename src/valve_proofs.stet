@@ -90,3 +90,48 @@ pub fn speaks_up_quickly(take valve: Valve, first: Heard, later: [Heard], ally: 
     }
   }
 }
+
+// Rule 5: a valve that has nothing to fetch or send, and hears only announcements of its own
+// version, says nothing but one announcement in a round. Each round is twice as long as the last,
+// up to 1,024 s.
+pub fn quiets_down(take valve: Valve, events: [Event]) -> Bool {
+  proved require valve.fetch is none and valve.owed.is_empty() and valve.timer.is_calm()
+  proved require every event in events {
+    match event {
+      :hear(_, _, message) => message == :announce(valve.label())
+      :wake(now) => now <= trickle.end_of_time
+    }
+  }
+
+  claim result
+
+  own = valve.label()
+  var round = valve.timer.round, ends_at = valve.timer.ends_at, has_spoken = false
+  for event in events {
+    invariant valve.fetch is none and valve.owed.is_empty() and valve.timer.is_calm()
+    invariant valve.label() == own and valve.timer.round == round and valve.timer.ends_at == ends_at
+    invariant if has_spoken { valve.timer.has_had_turn() }
+
+    match event {
+      :hear(now, from, message) => valve.receive(now, from, message)
+      :wake(now) => {
+        said = valve.wake(now)
+        if not said.is_empty() {
+          if has_spoken or said != [:announce(own)] { return false }
+          has_spoken = true
+        }
+
+        if (valve.timer.round, valve.timer.ends_at) != (round, ends_at) {
+          if now < ends_at { return false }
+          round = min(round * 2, 1024s)
+          ends_at = now + round
+          has_spoken = false
+        }
+      }
+    }
+
+    if (valve.timer.round, valve.timer.ends_at) != (round, ends_at) { return false }
+  }
+
+  true
+}
