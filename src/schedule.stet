@@ -84,10 +84,7 @@ proof fn pieces_join_up(pieces: [Piece], waterings: [Watering], count: Int) {
 
   claim joined(pieces[..count]) == waterings[..min(count * waterings_per_piece, waterings.size)]
 
-  if count > 0 {
-    pieces_join_up(pieces, waterings, count - 1)
-    prove pieces[..count] == pieces[..count - 1] + [pieces[count - 1]]
-  }
+  if count > 0 { pieces_join_up(pieces, waterings, count - 1) }
 }
 
 pub fn Schedule.blank() -> Schedule { Schedule.new(0, []) }

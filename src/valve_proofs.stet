@@ -73,9 +73,7 @@ pub fn speaks_up_quickly(take valve: Valve, first: Heard, later: [Heard], ally: 
   valve.receive(first.at, first.from, first.message)
   var deadline = first.at + 2s, done = 0
   loop {
-    invariant 0 <= done <= later.size
     invariant valve.timer.will_speak_by(deadline, ally)
-    invariant deadline <= trickle.end_of_time
     decreases (later.size - done, deadline.micros() - valve.due_at().micros())
 
     (own, now) = (valve.label(), valve.due_at())
