@@ -62,3 +62,21 @@ test is_open_at {
   2, 9    => true
   2, 10   => false
 }
+
+fn digest_with(valve: ValveId, start: MinuteOfDay, minutes: Minutes) -> u64 {
+  digest_of(1, [Watering { valve, start, minutes }])
+}
+
+test "the digest depends on every byte of a watering" {
+  other = each(
+    (2, 1, 1),
+    (0x101, 1, 1),
+    (0x1_0001, 1, 1),
+    (0x100_0001, 1, 1),
+    (1, 2, 1),
+    (1, 0x101, 1),
+    (1, 1, 2),
+    (1, 1, 0x101),
+  )
+  expect digest_with(other.0, other.1, other.2) != digest_with(1, 1, 1)
+}

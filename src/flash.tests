@@ -1,0 +1,19 @@
+import ./samples { sample }
+
+type Field = version | digest | piece_count | index | waterings
+
+test "a page is dropped if any field of its piece is spoiled, and the others stay" {
+  var bank = Bank {}
+  bank.write_all(sample(1, 3))
+  edit piece = bank.pages[1].piece
+  match each(Field.all) {
+    :version => piece.label.version += 1
+    :digest => piece.label.digest ^= 1
+    :piece_count => piece.label.piece_count += 1
+    :index => piece.index += 1
+    :waterings => piece.waterings[7].valve += 1
+  }
+
+  bank.drop_spoiled_pages()
+  expect bank.pages.keys() == [0, 2]
+}
