@@ -158,6 +158,54 @@ test "requests are merged, and only those for this valve and its schedule are an
   expect pieces_in(valve.run_until(1m)) == [running.pieces[2], running.pieces[0]]
 }
 
+test "a stream of requests doesn't put off the pieces, which go out 20 ms apart" {
+  var valve = valve_running(sample(2, 3)), sent_at = List<Int>()
+  for ms in 0..=60 {
+    valve.receive(ms * 1ms, 7, :request(Request {
+      to: 1,
+      label: valve.label(),
+      indexes: [0, 1, 2],
+    }))
+
+    for _ in pieces_in(valve.run_until(ms * 1ms)) { sent_at.push(ms) }
+  }
+
+  expect sent_at == [20, 40, 60]
+}
+
+// Valve 7 sends this every 100 ms for 3 s. Returns how many requests the valve makes meanwhile.
+fn requests_while_hearing(message_at: fn(Int) -> Message) -> Int {
+  var valve = valve_running(sample(1, 1)), asked = 0
+  for tenths in 0..30 {
+    valve.receive(tenths * 100ms, 7, message_at(tenths))
+    asked += requests_in(valve.run_until((tenths + 1) * 100ms)).size
+  }
+
+  asked
+}
+
+test "new pieces put off a request, but announcements and repeated pieces don't" {
+  next = sample(2, 31)
+  expect requests_while_hearing(tenths => :piece(next.pieces[tenths])) == 0
+  expect requests_while_hearing(_ => :piece(next.pieces[0])) >= 4
+  expect requests_while_hearing(_ => :announce(next.label)) >= 4
+}
+
+test "the wait before a request varies from 250 to 750 ms" {
+  var rng = random.new(1)
+  waits = List.filled_by(5000, _ => ask_wait(edit rng))
+  expect waits.min() == 250ms and waits.max() == 750ms
+}
+
+test "a valve that's loaded in the middle of fetching a newer schedule keeps asking for it" {
+  newest = sample(3, 2)
+  var valve = valve_running(sample(1, 1))
+  valve.receive(0s, 7, :announce(newest.label))
+  expect valve.load(0s, sample(2, 1))
+  expect requests_in(valve.run_until(750ms)).first()
+    == Request { to: 7, label: newest.label, indexes: [0, 1] }
+}
+
 test "a valve that switches schedules owes no pieces of the old one" {
   var valve = valve_running(sample(1, 4))
   valve.receive(0s, 7, :request(Request { to: 1, label: valve.label(), indexes: [3] }))
