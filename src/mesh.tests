@@ -27,7 +27,7 @@ test "on a clear radio, each piece is sent once for each hop" {
   expect mesh.behind() == [2, 3, 4, 5, 6]
   expect not mesh.settle(1s)
   expect mesh.settle(30s) and mesh.all_hold(sample(1, 20))
-  expect mesh.counts.pieces == 5 * 20
+  expect mesh.counts.pieces == 5 * 20 and mesh.counts.requests == 5 * 2
 }
 
 test "a schedule crosses a farm through a storm, and then the chatter dies down" (seed: Int) {
@@ -120,6 +120,44 @@ test "a tear can leave the last piece saved, lost or garbled, and only a saved o
   }
 
   expect saved > 0 and lost > 0 and garbled > 0
+}
+
+test "about as many writes are torn as the script asks for" {
+  var mesh = Mesh.new(Farm.new(2, 1), 1)
+  mesh.set_crashes(Crashes { tears: 20 })
+  for piece in sample(1, 301).pieces[1..] {
+    mesh.switch_on(2)
+    mesh.deliver(2, 1, :piece(piece))
+  }
+
+  expect 40 <= mesh.counts.tears <= 80
+}
+
+test "a valve is up and down for about as long as the script asks for" {
+  var mesh = Mesh.new(Farm.new(1, 1), 1), seconds_down = 0
+  mesh.set_crashes(Crashes { uptime: 15s, downtime: 5s })
+  for _ in 0..10_000 {
+    mesh.run(1s)
+    if mesh.is_open(1) is none { seconds_down += 1 }
+  }
+
+  expect 450 <= mesh.counts.crashes <= 550 and 2250 <= seconds_down <= 2750
+}
+
+test "a repeated message arrives twice at each neighbor" {
+  var mesh = Mesh.new(Farm.new(3, 1), 1)
+  mesh.radio.repeats = 100
+  mesh.broadcast(2, Frozen.of(Message.announce(mesh.held_by(2))))
+  arrivals = mesh.events.unordered().filter(event => event.happening is :arrival(2, _))
+  expect arrivals.map(event => event.valve).sorted() == [1, 1, 3, 3]
+}
+
+test "switching on a valve that's up doesn't restart it" {
+  var mesh = Mesh.new(Farm.new(1, 1), 1)
+  mesh.run(1023s)
+  mesh.switch_on(1)
+  mesh.run(511s)
+  expect mesh.counts.announcements == 10
 }
 
 test "a message that saves nothing tears nothing" {

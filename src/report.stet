@@ -56,6 +56,13 @@ test length {
   49h + 1.005s => "2d1h1s5ms"
 }
 
+test "traffic is what happened between two counts" {
+  before = Counts { announcements: 10, requests: 20, pieces: 30, crashes: 40, tears: 5 }
+  after = Counts { announcements: 11, requests: 22, pieces: 33, crashes: 44, tears: 7 }
+  expect traffic(before, after) == "1 announcement, 2 requests, 3 pieces, 4 crashes (2 mid-write)"
+  expect traffic(after, after) == "0 announcements, 0 requests, 0 pieces"
+}
+
 test clock {
   0s                => "day 1 00:00:00"
   47h + 59m + 59.9s => "day 2 23:59:59"
