@@ -1,6 +1,7 @@
 // Carries out a script's commands on a simulated farm, and prints what came of them.
 import ./farm { Farm }
 import ./mesh { Crashes, Mesh }
+import ./referee { Breach, Referee }
 import ./report
 import ./schedule { ValveId, Version, Watering }
 import ./script { Command, Script }
@@ -9,12 +10,16 @@ import ./script { Command, Script }
 pub data Unsettled { behind: Size }
 
 pub fn play(script: Script, seed: Int) {
+  claim if Referee.see_running failed _ { fails Breach }
+
   layout = script.layout
   var mesh = Mesh.new(Farm.new(layout.columns, layout.rows, layout.reach), seed)
   for command in script.commands { obey(edit mesh, command) }
 }
 
 fn obey(edit mesh: Mesh, command: Command) {
+  claim if Referee.see_running failed _ { fails Breach }
+
   match command {
     :loss(chance) => mesh.radio.loss = chance
     :repeats(chance) => mesh.radio.repeats = chance

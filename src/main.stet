@@ -3,7 +3,7 @@ import cli
 import io
 import system
 import ./driver { Unsettled }
-import ./referee { Breach }
+import ./referee { Breach, Referee }
 import ./script
 
 // Simulates a farm of valve radios that spread watering schedules. Reads the script from standard
@@ -28,7 +28,7 @@ fn report_breach(breach: Breach) -> u8 { stop(3, "a rule was broken: {breach.mes
 
 fn main() -> u8 {
   // No script makes a valve break a rule, so no test of the whole command can reach this case.
-  claim if driver.play failed Breach(_) { result == 3 }
+  claim if Referee.see_running failed _ { result == 3 }
 
   options = cli.read<Options>("spreader") catch e { return cli.report(e) }
   input = read_script(options.script) catch e { return stop(2, "{e}") }

@@ -4,7 +4,7 @@ import ./farm { Farm }
 import ./flash { Flash }
 import ./power_cut
 import ./radio { Percent, Radio }
-import ./referee { Referee }
+import ./referee { Breach, Referee }
 import ./schedule { Label, Schedule, ValveId, Version, Watering }
 import ./valve { Message, Valve }
 
@@ -53,6 +53,8 @@ pub type Mesh {
 }
 
 pub fn Mesh.new(take farm: Farm, seed: Int) -> Mesh {
+  claim if Referee.see_running failed _ { fails Breach }
+
   blank = Schedule.blank().label
   nodes = List.filled_by(farm.size(), _ => Node { state: :off(Flash {}), held: blank })
   var mesh = Mesh { farm, nodes, rng: random.new(seed) }
@@ -102,6 +104,8 @@ pub fn Mesh.switch_on(edit self, id: ValveId) {
 }
 
 pub fn Mesh.run(edit self, length: Duration) {
+  claim if Referee.see_running failed _ { fails Breach }
+
   end = @now + length
   while @events.peek() is some(next) and next.at <= end {
     event = @events.pop(is_before) else panic("the queue has an event")
@@ -118,6 +122,8 @@ pub fn Mesh.run(edit self, length: Duration) {
 
 // Runs until no valve is behind, to the next whole second. Returns false if time runs out first.
 pub fn Mesh.settle(edit self, limit: Duration) -> Bool {
+  claim if Referee.see_running failed _ { fails Breach }
+
   end = @now + limit
   while not @behind().is_empty() {
     if @now == end { return false }
