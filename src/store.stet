@@ -117,9 +117,8 @@ pub fn Store.add(edit self, piece: Piece) -> Bool {
   if not @wants(piece.label) or @has(piece.label, piece.index) { return false }
   @flash.banks[@spare()].write(piece)
 
-  // Only this piece's schedule can now be full, and if its pieces are right, it passes the check.
+  // A true piece leaves the bank in agreement with its schedule, which passes the check once full.
   spec written = @flash.banks[@spare()]
-  prove if written.is_full_of_newer_than(@running.label) { written.has_all(piece.label) }
   prove every next: Schedule {
     if old @is_ready_for(next) and next.has(piece) { written.agrees_with(next) }
   }

@@ -70,10 +70,14 @@ pub fn speaks_up_quickly(take valve: Valve, first: Heard, later: [Heard], ally: 
   proved require valve.timer.has_begun_by(first.at) and first.message.label() != valve.label()
   claim result
 
+  // So a valve can't keep its deadline by being due again and again at one instant.
+  claim terminates
+
   valve.receive(first.at, first.from, first.message)
   var deadline = first.at + 2s, done = 0
   loop {
     invariant valve.timer.will_speak_by(deadline, ally)
+    invariant 0 <= done <= later.size and deadline <= trickle.end_of_time
     decreases (later.size - done, deadline.micros() - valve.due_at().micros())
 
     (own, now) = (valve.label(), valve.due_at())
