@@ -122,6 +122,24 @@ test "a tear can leave the last piece saved, lost or garbled, and only a saved o
   expect saved > 0 and lost > 0 and garbled > 0
 }
 
+test "a farm isn't settled while its only holder is down from saving the last piece" {
+  var saved = 0
+  for seed in 0..20 {
+    var mesh = Mesh.new(Farm.new(3, 1), seed)
+    mesh.load_sample(1, 1, 1)
+    mesh.switch_off(1)
+    mesh.set_crashes(Crashes { tears: 100 })
+    mesh.deliver(2, 1, :piece(sample(1, 1).pieces[0]))
+    if not mesh.nodes[1].flash().banks.any(bank => bank.schedule() == sample(1, 1)) { continue }
+
+    saved += 1
+    expect mesh.behind() == [3]
+    expect mesh.settle(1h) and mesh.versions() == [1, 1, 1]
+  }
+
+  expect saved > 0
+}
+
 test "about as many writes are torn as the script asks for" {
   var mesh = Mesh.new(Farm.new(2, 1), 1)
   mesh.set_crashes(Crashes { tears: 20 })
