@@ -1,4 +1,5 @@
 import ./samples { sample }
+import ./store { Store }
 
 const stormy = Radio { loss: 40, repeats: 20, max_delay: 3s }
 
@@ -292,6 +293,23 @@ type Act = load(Spot, Few, Few) | off(Spot) | on(Spot) | cut(Spot, Spot) | link(
 data Step { act: Act, pause_in_tenths: u8 }
 type Steps = List<Step> where it.size <= 20
 
+fn Step.pause(self) -> Duration { Int(@pause_in_tenths) * 100ms }
+
+// Returns the number of the schedule that it loaded, if any.
+fn Mesh.carry_out(edit self, act: Act) -> Version? {
+  match act {
+    :load(id, version, pieces) => {
+      if @load(id, version, sample(version, pieces).waterings()) is :loaded { return version }
+    }
+    :off(id) => @switch_off(id)
+    :on(id) => @switch_on(id)
+    :cut(a, b) => @farm.cut(a, b)
+    :link(a, b) => if a != b { @farm.link(a, b) }
+  }
+
+  none
+}
+
 // The referee fails this test if a valve ever goes back, or runs what the farmer didn't load.
 test "whatever happens, the newest schedule ends up everywhere and the farm goes quiet" (
   seed: Int,
@@ -301,19 +319,8 @@ test "whatever happens, the newest schedule ends up everywhere and the farm goes
   mesh.radio = stormy
   mesh.set_crashes(Crashes { uptime: 1m, downtime: 5s, tears: 20 })
   for step in steps {
-    match step.act {
-      :load(id, version, pieces) => {
-        if mesh.load(id, version, sample(version, pieces).waterings()) is :loaded {
-          newest = max(newest, version)
-        }
-      }
-      :off(id) => mesh.switch_off(id)
-      :on(id) => mesh.switch_on(id)
-      :cut(a, b) => mesh.farm.cut(a, b)
-      :link(a, b) => if a != b { mesh.farm.link(a, b) }
-    }
-
-    mesh.run(Int(step.pause_in_tenths) * 100ms)
+    if mesh.carry_out(step.act) is some(version) { newest = max(newest, version) }
+    mesh.run(step.pause())
   }
 
   // First each island agrees, and then the whole farm does once it's joined up again.
@@ -325,4 +332,43 @@ test "whatever happens, the newest schedule ends up everywhere and the farm goes
 
   mesh.set_crashes(Crashes {})
   expect mesh.idle_chatter() <= 6 * 11
+}
+
+fn Mesh.labels_in_flash(self) -> List<Label> {
+  @nodes.map(node => Store.open(node.flash()).running.label)
+}
+
+// A slow model of `behind`, which reads the flash and passes each label on a hop at a time.
+fn Mesh.behind_by_flash(self) -> List<ValveId> {
+  saved = @labels_in_flash()
+  ids = List.filled_by(saved.size, at => ValveId(at + 1))
+  in_service = ids.filter(id => @nodes[id - 1].state is not :off(_))
+  var newest = copy saved
+  for _ in ids {
+    for id in in_service {
+      for other in @farm.neighbors_of(id) {
+        if in_service.has(other) and newest[other - 1].is_newer_than(newest[id - 1]) {
+          newest[id - 1] = newest[other - 1]
+        }
+      }
+    }
+  }
+
+  ids.filter(id => newest[id - 1] != saved[id - 1])
+}
+
+test "what's reported of each valve, with power or without, is what its flash holds" (
+  seed: Int,
+  steps: Steps,
+) {
+  var mesh = Mesh.new(Farm.new(3, 2), seed)
+  mesh.set_crashes(Crashes { uptime: 1m, downtime: 5s, tears: 50 })
+  for step in steps {
+    _ = mesh.carry_out(step.act)
+    for _ in 0..5 {
+      expect List.filled_by(6, at => mesh.held_by(at + 1)) == mesh.labels_in_flash()
+      expect mesh.behind().sorted() == mesh.behind_by_flash()
+      mesh.run(step.pause() / 5)
+    }
+  }
 }
