@@ -24,6 +24,8 @@
 - A schedule only counts as reachable while some valve holds all of it. If its last holder dies
   halfway, the others settle on the newest one that they can get.
 - A path may lead through a valve that has crashed, but not through one that's off.
+- A valve without power holds the schedule that it will restart with, even if it saved the last piece
+  just as the power failed.
 - Links work both ways, and the radio never alters a message. One that's on its way when its link is
   cut still arrives.
 - The simulation starts at midnight, and valves know the time of day even after a crash. A valve

@@ -6,6 +6,7 @@ import ./power_cut
 import ./radio { Percent, Radio }
 import ./referee { Breach, Referee }
 import ./schedule { Label, Schedule, ValveId, Version, Watering }
+import ./store { Store }
 import ./valve { Message, Valve }
 
 // How valves crash by themselves. Both times are averages.
@@ -62,7 +63,7 @@ pub fn Mesh.new(take farm: Farm, seed: Int) -> Mesh {
   mesh
 }
 
-// Returns the label of the schedule that the valve waters by, or did when it last had power.
+// Returns the label of the schedule that the valve waters by, or will when it has power again.
 pub fn Mesh.held_by(self, id: ValveId) -> Label { @nodes[id - 1].held }
 
 // Returns none if the valve has no power. The simulation starts at midnight.
@@ -161,7 +162,11 @@ fn Mesh.deliver(edit self, id: ValveId, from: ValveId, message: Message) {
   valve.receive(@now, from, message)
   if flash_before is some(before) and before != valve.store.flash {
     @counts.tears += 1
-    @crash(id, power_cut.tear(before, valve.store.flash, edit @rng))
+    torn = power_cut.tear(before, valve.store.flash, edit @rng)
+
+    // The piece may have been the last one, and saved just in time.
+    @note_held(id, Store.open(torn).running.label)
+    @crash(id, torn)
   } else {
     @follow_up(id)
   }
@@ -225,15 +230,19 @@ fn Mesh.broadcast(edit self, from: ValveId, message: Frozen<Message>) {
 fn Mesh.follow_up(edit self, id: ValveId) {
   edit node = @nodes[id - 1]
   :up(valve) = node.state else panic("only a valve that's up does anything")
-  if valve.label() != node.held {
-    @referee.see_running(id, valve.store.running)
-    node.held = valve.label()
-    @counts.switches += 1
-  }
+  label = valve.label()
+  if label != node.held { @referee.see_running(id, valve.store.running) }
 
   due_at = valve.due_at()
   if node.wake_at != due_at {
     node.wake_at = due_at
     @queue(due_at, id, :wake)
   }
+
+  @note_held(id, label)
+}
+
+fn Mesh.note_held(edit self, id: ValveId, label: Label) {
+  if label != @held_by(id) { @counts.switches += 1 }
+  @nodes[id - 1].held = label
 }

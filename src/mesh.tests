@@ -267,13 +267,28 @@ test "a message that's on its way when its link is cut still arrives" {
   expect mesh.all_hold(sample(1, 1))
 }
 
-// No valve breaks a rule by itself, so the next two tests tamper with one.
+// No valve breaks a rule by itself, so the next three tests tamper with one.
 test "the referee stops a run in which a valve switches to a schedule that nobody loaded" {
   var mesh = Mesh.new(Farm.new(2, 1), 1)
   mesh.load_sample(1, 1, 1)
   mesh.queue(1m, 2, :arrival(1, Frozen.of(Message.piece(sample(2, 1).pieces[0]))))
   mesh.run(59s)
   expect mesh.run(1s) fails :never_loaded(2, 2)
+}
+
+test "the referee also sees a schedule that a valve saved just as its power failed" {
+  var objections = 0
+  for seed in 0..20 {
+    var mesh = Mesh.new(Farm.new(2, 1), seed)
+    mesh.set_crashes(Crashes { tears: 100 })
+    mesh.deliver(2, 1, :piece(sample(2, 1).pieces[0]))
+    if mesh.held_by(2).version == 0 { continue }
+
+    expect mesh.switch_on(2) fails :never_loaded(2, 2)
+    objections += 1
+  }
+
+  expect objections > 0
 }
 
 test "the referee stops a run in which a valve restarts without the schedule that it had" {
