@@ -163,6 +163,16 @@ test "a valve is up and down for about as long as the script asks for" {
   expect 450 <= mesh.counts.crashes <= 550 and 2250 <= seconds_down <= 2750
 }
 
+test "changing the chance of a tear doesn't change how long a valve is up or down" {
+  var mesh = Mesh.new(Farm.new(1, 1), 1)
+  for second in 0..10_000 {
+    mesh.set_crashes(Crashes { uptime: 15s, downtime: 5s, tears: second % 2 })
+    mesh.run(1s)
+  }
+
+  expect 450 <= mesh.counts.crashes <= 550
+}
+
 test "a repeated message arrives twice at each neighbor" {
   var mesh = Mesh.new(Farm.new(3, 1), 1)
   mesh.radio.repeats = 100
