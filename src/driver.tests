@@ -1,4 +1,6 @@
-import ./radio { Radio }
+import ./radio { Percent, Radio }
+import ./samples { sample }
+import ./script { Valves }
 
 test "each setting changes what it names, and leaves the others alone" {
   settings: List<Command> = [
@@ -20,4 +22,38 @@ test "a cut or a link is between the two valves that it names" {
   for command in [Command.cut(2, 3), :link(1, 4)] { obey(edit mesh, command) }
   expect [1, 2, 3, 4, 5].map(id => copy mesh.farm.neighbors_of(id))
     == [[2, 4], [1], [4], [3, 5, 1], [4]]
+}
+
+type Seconds = Int where 1 <= it <= 60
+data Weather { loss: Percent, repeats: Percent, tears: Percent, uptime: Seconds, downtime: Seconds }
+type Spells = List<(Weather, Seconds)> where it.size <= 6
+
+fn Weather.commands(self) -> List<Command> {
+  [
+    :loss(@loss),
+    :repeats(@repeats),
+    :tears(@tears),
+    :crashes(@uptime * 1s),
+    :downtime(@downtime * 1s),
+    :delay(1s),
+    :link(1, 4),
+    :cut(2, 3),
+    :off(Valves { first: 5, last: 5 }),
+  ]
+}
+
+test "a line that says what's already so changes nothing in a run" (seed: Int, spells: Spells) {
+  var once = Mesh.new(Farm.new(5, 1), seed)
+  expect once.load(1, 1, sample(1, 5).waterings()) == :loaded
+  var often = copy once
+  for (weather, seconds) in spells {
+    for command in weather.commands() { obey(edit once, command) }
+    once.run(seconds * 1s)
+    for _ in 0..seconds {
+      for command in weather.commands() { obey(edit often, command) }
+      often.run(1s)
+    }
+
+    expect often.counts == once.counts and report.map(often) == report.map(once)
+  }
 }

@@ -173,6 +173,19 @@ test "changing the chance of a tear doesn't change how long a valve is up or dow
   expect 450 <= mesh.counts.crashes <= 550
 }
 
+test "a new average takes effect at once, and only for the valves that are waiting on it" {
+  was = Crashes { uptime: 100h, downtime: 100h }
+  next = Crashes { uptime: each(100h, 1ms), downtime: each(100h, 1ms), tears: each(0, 50) }
+  var mesh = Mesh.new(Farm.new(2, 1), 1)
+  mesh.set_crashes(was)
+  mesh.crash(2, Flash {})
+  planned = mesh.nodes.map(node => node.flip_at)
+
+  mesh.set_crashes(next)
+  expect mesh.nodes[0].flip_at == if next.uptime == was.uptime { planned[0] } else { 1ms }
+  expect mesh.nodes[1].flip_at == if next.downtime == was.downtime { planned[1] } else { 1ms }
+}
+
 test "a repeated message arrives twice at each neighbor" {
   var mesh = Mesh.new(Farm.new(3, 1), 1)
   mesh.radio.repeats = 100
