@@ -26,6 +26,8 @@
 - A path may lead through a valve that has crashed, but not through one that's off.
 - A valve without power holds the schedule that it will restart with, even if it saved the last piece
   just as the power failed.
+- A new time in `crashes every` starts the wait afresh for each valve that's up, and a new `downtime`
+  for each one that has crashed. No other setting moves a crash or a restart.
 - Links work both ways, and the radio never alters a message. One that's on its way when its link is
   cut still arrives.
 - The simulation starts at midnight, and valves know the time of day even after a crash. A valve

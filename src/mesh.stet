@@ -82,9 +82,13 @@ pub fn Mesh.load(edit self, id: ValveId, version: Version, waterings: [Watering]
   :loaded
 }
 
+// A wait that's drawn again starts from now, so that's only done if its average has changed.
 pub fn Mesh.set_crashes(edit self, crashes: Crashes) {
-  @crashes = crashes
-  for id in 1..=@nodes.size { @plan_flip(id) }
+  was = replace(edit @crashes, crashes)
+  for id in 1..=@nodes.size {
+    state = @nodes[id - 1].state
+    if crashes.average_wait(state) != was.average_wait(state) { @plan_flip(id) }
+  }
 }
 
 pub fn Mesh.switch_off(edit self, id: ValveId) {
@@ -191,13 +195,17 @@ fn Mesh.flip(edit self, id: ValveId) {
   if node.state is :up(_) { @crash(id, node.flash()) } else { @switch_on(id) }
 }
 
-fn Mesh.plan_flip(edit self, id: ValveId) {
-  average: Period? = match @nodes[id - 1].state {
-    :up(_) => @crashes.uptime
-    :crashed(_) => @crashes.downtime
+// Returns how long a valve stays in that state before it flips, or none if it never does.
+fn Crashes.average_wait(self, state: State) -> Period? {
+  match state {
+    :up(_) => @uptime
+    :crashed(_) => @downtime
     :off(_) => none
   }
+}
 
+fn Mesh.plan_flip(edit self, id: ValveId) {
+  average = @crashes.average_wait(@nodes[id - 1].state)
   flip_at = average.map(period => @now + @rng.between(1, 2 * period.ms() - 1) * 1ms)
   @nodes[id - 1].flip_at = flip_at
   if flip_at is some(at) { @queue(at, id, :flip) }
