@@ -410,3 +410,21 @@ test "what's reported of each valve, with power or without, is what its flash ho
     }
   }
 }
+
+test "settling stops at the first whole second at which no valve is behind, or at its limit" (
+  seed: Int,
+  steps: Steps,
+) {
+  var mesh = Mesh.new(Farm.new(3, 2), seed)
+  mesh.radio = stormy
+  mesh.set_crashes(Crashes { uptime: 1m, downtime: 5s, tears: 20 })
+  for step in steps {
+    _ = mesh.carry_out(step.act)
+    var model = copy mesh
+    end = mesh.now + step.pause()
+    while model.now < end and not model.behind().is_empty() { model.run(min(1s, end - model.now)) }
+
+    expect mesh.settle(step.pause()) == model.behind().is_empty()
+    expect mesh.now == model.now and mesh.counts == model.counts
+  }
+}

@@ -15,3 +15,6 @@ compare() {
 }
 
 compare 'farm 30000 1\nload 1 at 1' 12h
+compare 'farm 2 12000\nloss 30%\ntears 5%\ndowntime 1s\nload 1 at 1' 8h
+compare 'farm 20000 1\nload 1 at 10000\nload 2 at 20000\nload 3 at 1' 8h
+compare 'farm 60000 1\noff 8001-60000\nload 1 at 1' 4h
