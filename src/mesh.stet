@@ -33,7 +33,6 @@ pub data Counts {
   announcements: Int = 0,
   requests: Int = 0,
   pieces: Int = 0,
-  switches: Int = 0,
   crashes: Int = 0,
   tears: Int = 0,
 }
@@ -130,13 +129,18 @@ pub fn Mesh.settle(edit self, limit: Duration) -> Bool {
   claim if Referee.see_running failed _ { fails Breach }
 
   end = @now + limit
-  while not @behind().is_empty() {
-    if @now == end { return false }
-    switches = @counts.switches
-    while @counts.switches == switches and @now < end { @run(min(1s, end - @now)) }
-  }
+  loop {
+    late = @behind().map(id => (id, @held_by(id)))
+    if late.is_empty() { return true }
 
-  true
+    // Each of these has to switch, so there's no need to search the farm again until they all have.
+    for (id, held) in late {
+      while @held_by(id) == held {
+        if @now == end { return false }
+        @run(min(1s, end - @now))
+      }
+    }
+  }
 }
 
 // Returns the valves that have a radio path to a newer schedule than their own. A path may lead
@@ -169,7 +173,7 @@ fn Mesh.deliver(edit self, id: ValveId, from: ValveId, message: Message) {
     torn = power_cut.tear(before, valve.store.flash, edit @rng)
 
     // The piece may have been the last one, and saved just in time.
-    @note_held(id, Store.open(torn).running.label)
+    @nodes[id - 1].held = Store.open(torn).running.label
     @crash(id, torn)
   } else {
     @follow_up(id)
@@ -238,19 +242,14 @@ fn Mesh.broadcast(edit self, from: ValveId, message: Frozen<Message>) {
 fn Mesh.follow_up(edit self, id: ValveId) {
   edit node = @nodes[id - 1]
   :up(valve) = node.state else panic("only a valve that's up does anything")
-  label = valve.label()
-  if label != node.held { @referee.see_running(id, valve.store.running) }
+  if valve.label() != node.held {
+    @referee.see_running(id, valve.store.running)
+    node.held = valve.label()
+  }
 
   due_at = valve.due_at()
   if node.wake_at != due_at {
     node.wake_at = due_at
     @queue(due_at, id, :wake)
   }
-
-  @note_held(id, label)
-}
-
-fn Mesh.note_held(edit self, id: ValveId, label: Label) {
-  if label != @held_by(id) { @counts.switches += 1 }
-  @nodes[id - 1].held = label
 }
