@@ -63,6 +63,12 @@ test "traffic is what happened between two counts" {
   expect traffic(after, after) == "0 announcements, 0 requests, 0 pieces"
 }
 
+test "every count in the traffic has commas" {
+  many = Counts { announcements: 1000, requests: 2000, pieces: 3000, crashes: 5000, tears: 4000 }
+  expect traffic(Counts {}, many)
+    == "1,000 announcements, 2,000 requests, 3,000 pieces, 5,000 crashes (4,000 mid-write)"
+}
+
 test clock {
   0s                => "day 1 00:00:00"
   47h + 59m + 59.9s => "day 2 23:59:59"
