@@ -28,7 +28,8 @@ pub fn traffic(before: Counts, after: Counts) -> Text {
 
   crashes = after.crashes - before.crashes
   if crashes > 0 {
-    parts.push("{crashes.with_noun("crash", "crashes")} ({after.tears - before.tears} mid-write)")
+    tears = after.tears - before.tears
+    parts.push("{crashes.with_noun("crash", "crashes")} ({tears.with_commas()} mid-write)")
   }
 
   parts.join(", ")
