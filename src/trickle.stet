@@ -22,12 +22,12 @@ pub type Timer {
   is_disputed: Bool = false,
   quiet_rounds: Size = 0,
 }
-  claim shortest_round <= @round <= longest_round
+  claim 1s <= @round <= 1024s
   claim if @turn_at is some(at) { at < @ends_at or (at == @ends_at and at > end_of_time) }
   claim @agreeing.size < 2 or @agreeing[0] != @agreeing[1]
 
   // No valve is hushed for ever.
-  claim @quiet_rounds <= max_quiet_rounds
+  claim @quiet_rounds <= 7
   claim every method except [wake] { @quiet_rounds == old @quiet_rounds }
 
 pub fn Timer.start(now: Duration, edit rng: Rng) -> Timer {
@@ -49,6 +49,9 @@ pub spec fn Timer.has_had_turn(self) -> Bool { @turn_at is none }
 
 // It has heard no different version in this round.
 pub spec fn Timer.is_calm(self) -> Bool { not @is_disputed }
+
+// It hasn't yet kept quiet in seven turns in a row.
+pub spec fn Timer.may_keep_quiet(self) -> Bool { @quiet_rounds < 7 }
 
 // It began a shortest round at `now`, and has its turn to come.
 pub spec fn Timer.is_new(self, now: Duration) -> Bool {
@@ -73,6 +76,7 @@ pub fn Timer.due_at(self) -> Duration { @turn_at else @ends_at }
 
 pub fn Timer.hear_same(edit self, neighbor: ValveId) {
   claim @round == old @round and @due_at() == old @due_at()
+  claim (old @agreeing).is_prefix_of(@agreeing) and (@agreeing.has(neighbor) or @agreeing.size >= 2)
 
   if @agreeing.size < enough_neighbors { @agreeing.push_unique(neighbor) }
 }
@@ -97,12 +101,10 @@ pub fn Timer.hear_different(edit self, now: Duration, edit rng: Rng) {
 
 // Takes the turn or ends the round, whichever is due. Returns true if the valve should announce.
 pub fn Timer.wake(edit self, now: Duration, edit rng: Rng) -> Bool {
-  // It speaks only in its turn, and then unless enough neighbors have agreed.
+  // It speaks only in its turn, and then unless two neighbors have agreed.
   claim if result { old @is_turn_due(now) and @turn_at is none }
-  claim if old @is_turn_due(now) and old @agreeing.size < enough_neighbors { result }
-  claim if old @agreeing.size >= enough_neighbors and old @quiet_rounds < max_quiet_rounds {
-    not result
-  }
+  claim if old @is_turn_due(now) and old @agreeing.size < 2 { result }
+  claim if old @agreeing.size >= 2 and old @may_keep_quiet() { not result }
 
   // Each quiet turn counts towards the limit, and only speaking clears the count.
   claim result or @quiet_rounds >= old @quiet_rounds

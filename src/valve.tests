@@ -63,6 +63,13 @@ test "two neighbors that say the same thing keep a valve quiet" {
 }
 
 // A real valve meets the conditions of this proof too.
+test "a valve that two neighbors have spoken for lets its turn pass" {
+  valve = valve_running(sample(2, 1))
+  heard = Heard { at: 0s, from: 7, message: :announce(valve.label()) }
+  expect keeps_quiet_for_two(valve, heard, Heard { ..heard, from: 8 }, woken_at: 999ms)
+}
+
+// A real valve meets the conditions of this proof too.
 test "a valve that hears only its own version lengthens its rounds" {
   valve = valve_running(sample(2, 1))
   events = List.filled_by(3000, second => if second % 7 == 0 {

@@ -137,3 +137,15 @@ pub fn quiets_down(take valve: Valve, events: [Event]) -> Bool {
 
   true
 }
+
+// Rule 5: a valve that has just heard its own version from two different neighbors doesn't announce
+// it when it's next woken, unless it has kept quiet in its last seven turns.
+pub fn keeps_quiet_for_two(take valve: Valve, first: Heard, second: Heard, woken_at: Time) -> Bool {
+  proved require valve.timer.may_keep_quiet() and first.from != second.from
+  proved require first.message == :announce(valve.label()) and second.message == first.message
+  claim result
+
+  valve.receive(first.at, first.from, first.message)
+  valve.receive(second.at, second.from, second.message)
+  not valve.wake(woken_at).has(first.message)
+}
