@@ -55,6 +55,7 @@ pub type Valve {
 pub fn Valve.boot(id: ValveId, take flash: Flash, now: Duration, take rng: Rng) -> Valve {
   claim result.store.running == Store.open(old flash).running
   claim result.timer.has_begun_by(now)
+  claim every ally: ValveId { result.timer.will_speak_by(now + 1s, ally) }
 
   timer = Timer.start(now, edit rng)
   Valve { id, store: Store.open(flash), timer, rng }
@@ -69,6 +70,11 @@ pub fn Valve.load(edit self, now: Duration, schedule: Schedule) -> Bool {
   claim result == (schedule.label.version > old @label().version)
   claim if result { @store.running == schedule } else { identical(@store, old @store) }
   claim if old @timer.has_begun_by(now) { @timer.has_begun_by(now) }
+
+  // However quiet the farm has been, the news doesn't wait for the end of a long round.
+  claim every ally: ValveId {
+    if result { @timer.will_speak_by(now + 1s, ally) }
+  }
 
   if schedule.label.version <= @label().version or not @store.install(schedule) { return false }
   @begin_new_schedule(now)

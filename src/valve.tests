@@ -39,6 +39,13 @@ test "a valve that has gone quiet speaks within a second of hearing any other ve
   expect valve.run_until(2h + 1s).has(:announce(sample(2, 1).label))
 }
 
+test "a valve that has gone quiet announces a load within a second" {
+  var valve = valve_running(sample(1, 1))
+  _ = valve.run_until(2h)
+  expect valve.load(2h, sample(2, 1))
+  expect valve.run_until(2h + 1s) == [:announce(sample(2, 1).label)]
+}
+
 // A real valve meets the conditions of this proof too.
 test "neighbors that agreed earlier, and one that keeps agreeing, can't hush news of a dispute" {
   var valve = valve_running(sample(2, 1))
