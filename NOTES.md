@@ -7,7 +7,18 @@
   side in every round. The second rule wins: after seven quiet rounds in a row, a valve speaks.
 - **What if one number is loaded twice, with different contents, at two valves?** The spec is
   silent. The two are never mixed, and the whole farm ends up on the same one. A digest picks which,
-  so it may not be the one that was loaded last.
+  so it may not be the one that was loaded last, even if the loads were days apart. The alternative
+  is to stamp each load with its time, which relies on the valves' clocks.
+- **May an older schedule overwrite the saved pieces of the newest?** It may, once the newest one's
+  holder has been silent for 20 requests, so that a dead holder blocks nothing. But if holders of two
+  long schedules come and go by turns, each undoes the other's work. With 600 pieces in spells of
+  5 s, that took 400 to 2,200 spells and not 9. The alternative is a third bank of flash.
+- **How poor a radio has to work well?** The spec only says "eventually". A valve that's behind stops
+  asking after 20 unanswered requests, and its rounds lengthen. So 32 valves get a short schedule in
+  4 minutes at 80% loss, in hours at 90% and in weeks at 95%. The alternative is to keep asking,
+  with more chatter when a holder has died. Valves that never stay up for half a second say nothing.
+- **How large a farm should be accepted?** Any that 32 bits can number is. A valve takes about 600
+  bytes before it has a schedule, so the largest run out of memory. The alternative is a fixed limit.
 
 ## Rules that must always hold
 1. No valve waters by a schedule that has only partly arrived, or by pieces of different schedules.
@@ -32,4 +43,5 @@
   cut still arrives.
 - The simulation starts at midnight, and valves know the time of day even after a crash. A valve
   without power doesn't water. One that switches schedules follows the new one at once.
-- Valve numbers have 32 bits, and the simulated clock runs for 10,000 years.
+- Valve numbers have 32 bits, and the simulated clock runs for 10,000 years. The whole of a
+  `settle`'s limit counts towards that.
