@@ -125,3 +125,120 @@ test "a broken rule is named, and exits with 3" with scenarios {
       == CommandResult { exit_code: 3, stderr: "spreader: a rule was broken: {message}\n" }
   })
 }
+
+fn expect_printed(input: Str, printed: [Str]) {
+  with_tool(() => {
+    expect run_command("", input: input) == CommandResult { stdout: lines(printed) }
+  })
+}
+
+test "a used number is refused for other waterings, and the script goes on" with scenarios {
+  input = """
+    farm 2 1
+    cut 1 2
+    water 1-2 06:00 30m
+    load 5 at 1
+    off 1-2
+    run 1d
+    on 1-2
+    water 1-2 00:00 30m
+    load 5 at 2
+    show
+    water 1-2 00:00 30m
+    load 6 at 2
+    link 1 2
+    show
+    """
+
+  expect_printed(input, [
+    "day 1 00:00:00  valve 1 loads schedule 5 (1 piece)",
+    "day 2 00:00:00  ran 1d: 0 announcements, 0 requests, 0 pieces",
+    "day 2 00:00:00  valve 2 refuses schedule 5, as a different one was loaded at valve 1",
+    "day 2 00:00:00  0 valves are behind",
+    "  5   0",
+    "day 2 00:00:00  valve 2 loads schedule 6 (1 piece)",
+    "day 2 00:00:00  1 valve is behind",
+    "  5   6*",
+  ])
+}
+
+test "only the same waterings in the same order may be loaded again" with scenarios {
+  input = """
+    farm 4 1
+    water 1-2 00:00 30m
+    load 5 at 2
+    water 1 00:00 30m
+    water 2 00:00 30m
+    load 5 at 1
+    water 2 00:00 30m
+    water 1 00:00 30m
+    load 5 at 3
+    water 1-2 00:00 31m
+    load 5 at 4
+    show
+    """
+
+  expect_printed(input, [
+    "day 1 00:00:00  valve 2 loads schedule 5 (1 piece)",
+    "day 1 00:00:00  valve 1 loads schedule 5 (1 piece)",
+    "day 1 00:00:00  valve 3 refuses schedule 5, as a different one was loaded at valve 2",
+    "day 1 00:00:00  valve 4 refuses schedule 5, as a different one was loaded at valve 2",
+    "day 1 00:00:00  2 valves are behind",
+    "  5*  5*  0   0",
+  ])
+}
+
+test "a valve's own refusals come first, and a refused load uses no number" with scenarios {
+  input = """
+    farm 3 1
+    water 1 06:00 30m
+    load 5 at 1
+    off 3
+    water 3 07:00 30m
+    load 5 at 3
+    water 1 08:00 30m
+    load 5 at 1
+    water 1 09:00 30m
+    load 4 at 1
+    water 3 10:00 30m
+    load 6 at 3
+    water 2 11:00 30m
+    load 4 at 2
+    water 2 00:00 30m
+    load 6 at 2
+    show
+    """
+
+  expect_printed(input, [
+    "day 1 00:00:00  valve 1 loads schedule 5 (1 piece)",
+    "day 1 00:00:00  valve 3 is off, so it can't load schedule 5",
+    "day 1 00:00:00  valve 1 refuses schedule 5, as it has 5",
+    "day 1 00:00:00  valve 1 refuses schedule 4, as it has 5",
+    "day 1 00:00:00  valve 3 is off, so it can't load schedule 6",
+    "day 1 00:00:00  valve 2 loads schedule 4 (1 piece)",
+    "day 1 00:00:00  valve 2 loads schedule 6 (1 piece)",
+    "day 1 00:00:00  1 valve is behind",
+    "  5   6* (0)",
+  ])
+}
+
+test "a number stays used by an empty schedule that no valve holds any more" with scenarios {
+  input = """
+    farm 2 1
+    load 5 at 1
+    load 6 at 1
+    water 2 00:00 30m
+    load 5 at 2
+    load 5 at 2
+    show
+    """
+
+  expect_printed(input, [
+    "day 1 00:00:00  valve 1 loads schedule 5 (1 piece)",
+    "day 1 00:00:00  valve 1 loads schedule 6 (1 piece)",
+    "day 1 00:00:00  valve 2 refuses schedule 5, as a different one was loaded at valve 1",
+    "day 1 00:00:00  valve 2 loads schedule 5 (1 piece)",
+    "day 1 00:00:00  1 valve is behind",
+    "  6   5",
+  ])
+}
