@@ -12,6 +12,13 @@ pub data Unsettled { behind: Size }
 pub fn play(script: Script, seed: Int) {
   claim if Referee.see_running failed _ { fails Breach }
 
+  // Once a valve has taken a number, no valve is ever given other waterings under it.
+  claim before Mesh.load(_, _, version, waterings) {
+    every Mesh.load(_, _, earlier_version, earlier_waterings) returned outcome {
+      if outcome is :loaded and earlier_version == version { earlier_waterings == waterings }
+    }
+  }
+
   layout = script.layout
   var mesh = Mesh.new(Farm.new(layout.columns, layout.rows, layout.reach), seed)
   for command in script.commands { obey(edit mesh, command) }

@@ -1,5 +1,6 @@
 import ./radio { Percent, Radio }
 import ./samples { sample }
+import ./schedule { Label }
 import ./script { Valves }
 
 test "each setting changes what it names, and leaves the others alone" {
@@ -55,5 +56,34 @@ test "a line that says what's already so changes nothing in a run" (seed: Int, s
     }
 
     expect often.counts == once.counts and report.map(often) == report.map(once)
+  }
+}
+
+type Spot = Int where 1 <= it <= 4
+type Few = Int where 1 <= it <= 3
+type Act = load(Spot, Few, Few) | off(Spot) | on(Spot) | cut | link | run(Seconds)
+type Acts = List<Act> where it.size <= 16
+
+fn Act.line(self) -> Text {
+  match self {
+    :load(id, version, size) => "water 1-{size} 06:00 30m\nload {version} at {id}"
+    :off(id) => "off {id}"
+    :on(id) => "on {id}"
+    :cut => "cut 2 3"
+    :link => "link 2 3"
+    :run(seconds) => "run {seconds}s"
+  }
+}
+
+test "in one run, a number stands for one schedule at every valve" (seed: Int, acts: Acts) {
+  faults = "loss 20%\ncrashes every 1m\ntears 20%"
+  parsed = script.parse("farm 4 1\n{faults}\n{acts.map(act => act.line()).join("\n")}")
+  var mesh = Mesh.new(Farm.new(4, 1), seed), first_seen = Map<Version, Label>()
+  for command in parsed.commands {
+    obey(edit mesh, command)
+    for id in 1..=4 {
+      held = mesh.held_by(id)
+      expect first_seen.get_or_insert(held.version, held) == held
+    }
   }
 }

@@ -242,3 +242,64 @@ test "a number stays used by an empty schedule that no valve holds any more" wit
     "  6   5",
   ])
 }
+
+// Few valves, numbers and waterings, so that a drawn script often uses one of them again.
+type Spot = Int where 1 <= it <= 4
+type OneOrTwo = Int where 1 <= it <= 2
+data Water { first: OneOrTwo, count: OneOrTwo, minutes: OneOrTwo }
+type Waters = List<Water> where it.size <= 2
+type Act = load(Spot, OneOrTwo, Waters) | off(Spot) | on(Spot)
+type Acts = List<Act> where it.size <= 16
+
+data Load { valve: Int, number: Int, waterings: List<(Int, Int)> }
+
+// A slow model of what's printed for a load, on a farm where no time passes.
+fn answer_to(load: Load, taken: [Load], is_off: Bool) -> Text {
+  (valve, number) = (load.valve, load.number)
+  held = taken.last_where(earlier => earlier.valve == valve)?.number else 0
+  same_number = taken.filter(earlier => earlier.number == number)
+  if is_off {
+    return "valve {valve} is off, so it can't load schedule {number}"
+  }
+
+  if number <= held {
+    return "valve {valve} refuses schedule {number}, as it has {held}"
+  }
+
+  if same_number.any(earlier => earlier.waterings != load.waterings) {
+    first = same_number[0].valve
+    return "valve {valve} refuses schedule {number}, as a different one was loaded at valve {first}"
+  }
+
+  "valve {valve} loads schedule {number} (1 piece)"
+}
+
+test "every load is taken or refused as a list of the earlier ones says" (acts: Acts)
+    with scenarios {
+  var input = "farm 4 1\n", printed = "", taken = List<Load>(), is_off = [false; 4]
+  for act in acts {
+    match act {
+      :load(valve, number, waters) => {
+        var load = Load { valve, number, waterings: [] }
+        for water in waters {
+          last = water.first + water.count - 1
+          input.add("water {water.first}-{last} 06:00 {water.minutes}m\n")
+          for id in water.first..=last { load.waterings.push((id, water.minutes)) }
+        }
+
+        input.add("load {number} at {valve}\n")
+        answer = answer_to(load, taken, is_off[valve - 1])
+        printed.add("day 1 00:00:00  {answer}\n")
+        if answer.contains(" loads ") { taken.push(load) }
+      }
+      :off(valve) | :on(valve) => {
+        is_off[valve - 1] = act is :off(_)
+        input.add("{if act is :off(_) { "off" } else { "on" }} {valve}\n")
+      }
+    }
+  }
+
+  with_tool(() => {
+    expect run_command("", input: input) == CommandResult { stdout: printed }
+  })
+}
