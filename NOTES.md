@@ -5,10 +5,6 @@
   have just said the same thing, and also that every valve with a path must get the newest schedule.
   These clash when two valves are the only bridge between two fields, and each is hushed by its own
   side in every round. The second rule wins: after seven quiet rounds in a row, a valve speaks.
-- **What if one number is loaded twice, with different contents, at two valves?** The spec is
-  silent. The two are never mixed, and the whole farm ends up on the same one. A digest picks which,
-  so it may not be the one that was loaded last, even if the loads were days apart. The alternative
-  is to stamp each load with its time, which relies on the valves' clocks.
 - **May an older schedule overwrite the saved pieces of the newest?** It may, once the newest one's
   holder has been silent for 20 requests, so that a dead holder blocks nothing. But if holders of two
   long schedules come and go by turns, each undoes the other's work. With 600 pieces in spells of
@@ -27,11 +23,12 @@
 4. Every valve with a radio path to the newest schedule ends up holding it, even after a long outage.
 5. Once the valves agree, the chatter dies down.
 6. A valve that hears a different version speaks up quickly again.
+7. In one run, a schedule number stands for one list of waterings, at every valve.
 
 ## Other rules
 - A valve starts with schedule 0, which waters nothing.
-- A valve refuses a load unless its number is above the one that the valve runs. The script goes on.
-- A load restarts a valve that has crashed, and is never torn. A valve that's off can't be loaded.
+- A load restarts a valve that has crashed, even if it's then refused. A load is never torn.
+- A load that's refused still takes the waterings before it, so the next `load` doesn't get them.
 - A schedule only counts as reachable while some valve holds all of it. If its last holder dies
   halfway, the others settle on the newest one that they can get.
 - A path may lead through a valve that has crashed, but not through one that's off.

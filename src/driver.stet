@@ -1,5 +1,6 @@
 // Carries out a script's commands on a simulated farm, and prints what came of them.
 import ./farm { Farm }
+import ./loader { Loader }
 import ./mesh { Crashes, Mesh }
 import ./referee { Breach, Referee }
 import ./report
@@ -21,10 +22,17 @@ pub fn play(script: Script, seed: Int) {
 
   layout = script.layout
   var mesh = Mesh.new(Farm.new(layout.columns, layout.rows, layout.reach), seed)
-  for command in script.commands { obey(edit mesh, command) }
+  var loader = Loader.new()
+  for command in script.commands {
+    invariant every Mesh.load(_, _, version, waterings) returned outcome {
+      if outcome is :loaded { loader.remembers(version, waterings) }
+    }
+
+    obey(edit mesh, edit loader, command)
+  }
 }
 
-fn obey(edit mesh: Mesh, command: Command) {
+fn obey(edit mesh: Mesh, edit loader: Loader, command: Command) {
   claim if Referee.see_running failed _ { fails Breach }
 
   match command {
@@ -34,7 +42,7 @@ fn obey(edit mesh: Mesh, command: Command) {
     :crashes(uptime) => mesh.set_crashes(Crashes { ..mesh.crashes, uptime })
     :downtime(downtime) => mesh.set_crashes(Crashes { ..mesh.crashes, downtime })
     :tears(tears) => mesh.set_crashes(Crashes { ..mesh.crashes, tears })
-    :load(id, version, waterings) => load(edit mesh, id, version, waterings)
+    :load(id, version, waterings) => load(edit mesh, edit loader, id, version, waterings)
     :off(valves) => for id in valves.first..=valves.last { mesh.switch_off(id) }
     :on(valves) => for id in valves.first..=valves.last { mesh.switch_on(id) }
     :cut(a, b) => mesh.farm.cut(a, b)
@@ -47,14 +55,22 @@ fn obey(edit mesh: Mesh, command: Command) {
 
 fn say(now: Duration, news: Str) { Console.print("{report.clock(now)}  {news}") }
 
-fn load(edit mesh: Mesh, id: ValveId, version: Version, waterings: [Watering]) {
-  outcome = mesh.load(id, version, waterings)
+fn load(
+  edit mesh: Mesh,
+  edit loader: Loader,
+  id: ValveId,
+  version: Version,
+  waterings: [Watering],
+) {
+  outcome = loader.load(edit mesh, id, version, waterings)
   held = mesh.held_by(id)
   say(mesh.now, match outcome {
     :loaded =>
       "valve {id} loads schedule {version} ({held.piece_count.with_noun("piece", "pieces")})"
     :not_newer => "valve {id} refuses schedule {version}, as it has {held.version}"
     :switched_off => "valve {id} is off, so it can't load schedule {version}"
+    :number_used(first) =>
+      "valve {id} refuses schedule {version}, as a different one was loaded at valve {first}"
   })
 }
 

@@ -12,15 +12,15 @@ test "each setting changes what it names, and leaves the others alone" {
     :downtime(5m),
     :tears(6),
   ]
-  var mesh = Mesh.new(Farm.new(1, 1), 1)
-  for command in each(settings, settings.reversed()) { obey(edit mesh, command) }
+  var mesh = Mesh.new(Farm.new(1, 1), 1), loader = Loader.new()
+  for command in each(settings, settings.reversed()) { obey(edit mesh, edit loader, command) }
   expect mesh.radio == Radio { loss: 1, repeats: 2, max_delay: 3s }
   expect mesh.crashes == Crashes { uptime: 4h, downtime: 5m, tears: 6 }
 }
 
 test "a cut or a link is between the two valves that it names" {
-  var mesh = Mesh.new(Farm.new(5, 1), 1)
-  for command in [Command.cut(2, 3), :link(1, 4)] { obey(edit mesh, command) }
+  var mesh = Mesh.new(Farm.new(5, 1), 1), loader = Loader.new()
+  for command in [Command.cut(2, 3), :link(1, 4)] { obey(edit mesh, edit loader, command) }
   expect [1, 2, 3, 4, 5].map(id => copy mesh.farm.neighbors_of(id))
     == [[2, 4], [1], [4], [3, 5, 1], [4]]
 }
@@ -44,14 +44,14 @@ fn Weather.commands(self) -> List<Command> {
 }
 
 test "a line that says what's already so changes nothing in a run" (seed: Int, spells: Spells) {
-  var once = Mesh.new(Farm.new(5, 1), seed)
+  var once = Mesh.new(Farm.new(5, 1), seed), loader = Loader.new()
   expect once.load(1, 1, sample(1, 5).waterings()) == :loaded
   var often = copy once
   for (weather, seconds) in spells {
-    for command in weather.commands() { obey(edit once, command) }
+    for command in weather.commands() { obey(edit once, edit loader, command) }
     once.run(seconds * 1s)
     for _ in 0..seconds {
-      for command in weather.commands() { obey(edit often, command) }
+      for command in weather.commands() { obey(edit often, edit loader, command) }
       often.run(1s)
     }
 
@@ -78,9 +78,11 @@ fn Act.line(self) -> Text {
 test "in one run, a number stands for one schedule at every valve" (seed: Int, acts: Acts) {
   faults = "loss 20%\ncrashes every 1m\ntears 20%"
   parsed = script.parse("farm 4 1\n{faults}\n{acts.map(act => act.line()).join("\n")}")
-  var mesh = Mesh.new(Farm.new(4, 1), seed), first_seen = Map<Version, Label>()
+  var mesh = Mesh.new(Farm.new(4, 1), seed)
+  var loader = Loader.new()
+  var first_seen = Map<Version, Label>()
   for command in parsed.commands {
-    obey(edit mesh, command)
+    obey(edit mesh, edit loader, command)
     for id in 1..=4 {
       held = mesh.held_by(id)
       expect first_seen.get_or_insert(held.version, held) == held

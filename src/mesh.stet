@@ -37,7 +37,8 @@ pub data Counts {
   tears: Int = 0,
 }
 
-pub type LoadOutcome = loaded | not_newer | switched_off
+// `number_used` comes from the Loader, and names the valve that first took that number.
+pub type LoadOutcome = loaded | not_newer | switched_off | number_used(ValveId)
 
 pub type Mesh {
   pub farm: Farm,
@@ -71,11 +72,20 @@ pub fn Mesh.is_open(self, id: ValveId) -> Bool? {
   valve.is_open(@now / 1m % schedule.minutes_per_day)
 }
 
-// The farmer's cable powers the valve, so one that has crashed restarts, and the write isn't torn.
-pub fn Mesh.load(edit self, id: ValveId, version: Version, waterings: [Watering]) -> LoadOutcome {
+// Plugs in the farmer's cable, and returns why the valve would refuse that number, if it would. The
+// cable powers the valve, so one that has crashed restarts.
+pub fn Mesh.offer(edit self, id: ValveId, version: Version) -> LoadOutcome? {
   if @nodes[id - 1].state is :crashed(_) { @switch_on(id) }
-  :up(valve) = edit @nodes[id - 1].state else return :switched_off
-  if not valve.load(@now, Schedule.new(version, waterings)) { return :not_newer }
+  :up(valve) = @nodes[id - 1].state else return :switched_off
+  if valve.would_load(version) { none } else { :not_newer }
+}
+
+// The write isn't torn, since the cable is in. This takes any waterings under any number, as real
+// valves do when two people are loading, so a script's loads go through a Loader.
+pub fn Mesh.load(edit self, id: ValveId, version: Version, waterings: [Watering]) -> LoadOutcome {
+  if @offer(id, version) is some(refusal) { return refusal }
+  :up(valve) = edit @nodes[id - 1].state else panic("a valve that takes an offer is up")
+  if not valve.load(@now, Schedule.new(version, waterings)) { panic("the valve took the offer") }
   @referee.see_load(version, waterings)
   @follow_up(id)
   :loaded

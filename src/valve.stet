@@ -4,7 +4,7 @@ part valve_proofs
 
 import random { Rng }
 import ./flash { Flash }
-import ./schedule { Label, MinuteOfDay, Piece, Schedule, ValveId }
+import ./schedule { Label, MinuteOfDay, Piece, Schedule, ValveId, Version }
 import ./store { Store }
 import ./trickle { Timer }
 
@@ -65,6 +65,8 @@ pub fn Valve.label(self) -> Label { @store.running.label }
 
 pub fn Valve.is_open(self, minute: MinuteOfDay) -> Bool { @store.running.opens(@id, minute) }
 
+pub fn Valve.would_load(self, version: Version) -> Bool { version > @label().version }
+
 // Takes a schedule from the farmer. Returns false unless its number is above the running one's.
 pub fn Valve.load(edit self, now: Duration, schedule: Schedule) -> Bool {
   claim result == (schedule.label.version > old @label().version)
@@ -76,7 +78,7 @@ pub fn Valve.load(edit self, now: Duration, schedule: Schedule) -> Bool {
     if result { @timer.will_speak_by(now + 1s, ally) }
   }
 
-  if schedule.label.version <= @label().version or not @store.install(schedule) { return false }
+  if not @would_load(schedule.label.version) or not @store.install(schedule) { return false }
   @begin_new_schedule(now)
   true
 }

@@ -1,0 +1,34 @@
+// Whoever does the loading. No valve knows what was loaded at the others, so it's the loader that
+// remembers which numbers have been used, and for what.
+import ./mesh { LoadOutcome, Mesh }
+import ./schedule { ValveId, Version, Watering }
+
+data FirstLoad { valve: ValveId, waterings: List<Watering> }
+
+pub type Loader { used: Map<Version, FirstLoad> = Map() }
+
+pub fn Loader.new() -> Loader { Loader {} }
+
+pub spec fn Loader.remembers(self, version: Version, waterings: [Watering]) -> Bool {
+  @used.get(version) is some(first) and first.waterings == waterings
+}
+
+// Refuses a number that was taken with other waterings. The valve's own refusals come first.
+pub fn Loader.load(
+  edit self,
+  edit mesh: Mesh,
+  id: ValveId,
+  version: Version,
+  waterings: [Watering],
+) -> LoadOutcome {
+  if @used.get(version) is some(first) and first.waterings != waterings {
+    return mesh.offer(id, version) else :number_used(first.valve)
+  }
+
+  outcome = mesh.load(id, version, waterings)
+  if outcome is :loaded and not @used.has(version) {
+    @used[version] = FirstLoad { valve: id, waterings }
+  }
+
+  outcome
+}

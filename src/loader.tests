@@ -1,0 +1,14 @@
+import ./farm { Farm }
+import ./mesh { Crashes }
+import ./samples { sample }
+
+test "a load under a used number restarts a valve that has crashed, as other refusals do" {
+  var mesh = Mesh.new(Farm.new(2, 1, reach: 0), 1), loader = Loader.new()
+  expect loader.load(edit mesh, 1, 5, sample(5, 1).waterings()) == :loaded
+  mesh.set_crashes(Crashes { uptime: 1ms, downtime: 100h })
+  mesh.run(1ms)
+  expect mesh.is_open(2) is none
+
+  expect loader.load(edit mesh, 2, 5, []) == :number_used(1)
+  expect mesh.is_open(2) == false and mesh.held_by(2).version == 0
+}
