@@ -303,3 +303,28 @@ test "every load is taken or refused as a list of the earlier ones says" (acts: 
     expect run_command("", input: input) == CommandResult { stdout: printed }
   })
 }
+
+const too_many_valves = "the farm is too large: it may have at most 1,000,000 valves"
+
+const too_many_pairs =
+  "the farm is too large: it may have at most 10,000,000 pairs of valves within reach of each other"
+
+const too_many_waterings =
+  "the schedule is too large: its waterings times the farm's valves may be at most 25,000,000"
+
+test "a script beyond a limit exits with 2, and names the line and the limit" with scenarios {
+  (input, line_number, message) = each(
+    ("farm 1000001 1\nload 1 at 1", 1, too_many_valves),
+    ("farm 4473 1 reach 4472\nload 1 at 1", 1, too_many_pairs),
+    (
+      "farm 100 100\nload 1 at 1\nwater 1-2500 06:00 30m\nwater 1 19:00 30m\nload 2 at 1",
+      4,
+      too_many_waterings,
+    ),
+  )
+
+  with_tool(() => {
+    expect run_command("", input: input)
+      == CommandResult { exit_code: 2, stderr: "spreader: line {line_number}: {message}\n" }
+  })
+}
