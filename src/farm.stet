@@ -12,13 +12,32 @@ pub fn Farm.new(columns: ValveId, rows: ValveId, reach: u32 = 1) -> Farm {
     (row, column) = (at / columns, at % columns)
     for y in max(row - reach, 0)..min(row + reach + 1, rows) {
       for x in max(column - reach, 0)..min(column + reach + 1, columns) {
-        distance_squared = i128(x - column) * (x - column) + i128(y - row) * (y - row)
-        if 0 < distance_squared <= i128(reach) * reach { near.push(y * columns + x + 1) }
+        if is_within_reach(x - column, y - row, reach) { near.push(y * columns + x + 1) }
       }
     }
   }
 
   Farm { columns, neighbors }
+}
+
+fn is_within_reach(across: Int, down: Int, reach: u32) -> Bool {
+  0 < i128(across) * across + i128(down) * down <= i128(reach) * reach
+}
+
+// Counts the links that `Farm.new` would make, in no memory and at most a step for each valve.
+pub fn pairs_within_reach(columns: ValveId, rows: ValveId, reach: u32) -> Int {
+  var pairs = 0
+  for down in 0..min(Int(reach) + 1, rows) {
+    for across in 0..min(Int(reach) + 1, columns) {
+      if not is_within_reach(across, down, reach) { continue }
+
+      // A slanting step can go down to the left or to the right.
+      directions = if across > 0 and down > 0 { 2 } else { 1 }
+      pairs += directions * (columns - across) * (rows - down)
+    }
+  }
+
+  pairs
 }
 
 pub fn Farm.size(self) -> Size { @neighbors.size }

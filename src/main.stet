@@ -3,8 +3,13 @@ import cli
 import io
 import system
 import ./driver { Unsettled }
+import ./farm { Farm }
 import ./referee { Breach, Referee }
 import ./script
+
+// Nothing is simulated until the whole script is known to be within the limits.
+claim before driver.play(played, _) { played.is_within_limits() }
+claim never uses Farm.new except [driver.play]
 
 // Simulates a farm of valve radios that spread watering schedules. Reads the script from standard
 // input if none is named.

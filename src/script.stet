@@ -1,5 +1,6 @@
 // Reads a script: a farm, and then what happens on it, a line at a time. README.md has the format.
 import time
+import ./farm
 import ./mesh { Period }
 import ./radio { Percent }
 import ./schedule { MinuteOfDay, Minutes, ValveId, Version, Watering }
@@ -29,6 +30,15 @@ pub type Command =
 pub data Script { layout: Layout, commands: List<Command> }
 pub data Mistake { line_number: Int, problem: Problem }
 
+pub spec fn Script.is_within_limits(self) -> Bool {
+  valve_count = @layout.columns * @layout.rows
+  valve_count <= 1_000_000
+    and farm.pairs_within_reach(@layout.columns, @layout.rows, @layout.reach) <= 10_000_000
+    and every command in @commands {
+      if command is :load(_, _, waterings) { valve_count * waterings.size <= 25_000_000 }
+    }
+}
+
 pub table Problem | message: Str {
   no_farm         | "a script starts with `farm COLUMNS ROWS` or `farm COLUMNS ROWS reach N`"
   huge_farm       | "the farm has more valves than 32-bit addresses can name"
@@ -54,6 +64,8 @@ type Reader {
 }
 
 pub fn parse(text: Str) -> Script {
+  claim if succeeds { result.is_within_limits() }
+
   lines = text.lines().map(line => line.cut('#').0.words().list())
   start = lines.find_where(words => not words.is_empty())
     else fail Mistake { line_number: 1, problem: :no_farm }

@@ -85,3 +85,55 @@ test mistake_in {
   "farm 2 2\nwater 1 06:00 25h"           => (2, :bad_minutes)
   "farm 2 2\nwater 1 06:00 5m\nsettle 1h" => (2, :never_loaded)
 }
+
+// Farms and schedules of these sizes fall on both sides of each limit.
+type Side = Int where 1 <= it <= 1500
+type Reach = Int where 0 <= it <= 12
+type RangeSize = Int where 1 <= it <= 2000
+type Line = water(RangeSize) | load
+type Lines = List<Line> where it.size <= 8
+
+// A slow model, which returns the first line that passes a limit, and that limit.
+fn first_excess(columns: Side, rows: Side, reach: Reach, lines: [Line]) -> (Int, Int)? {
+  if columns * rows > 1_000_000 { return (1, 1_000_000) }
+
+  var link_ends = 0
+  for x in -reach..=reach {
+    for y in -reach..=reach {
+      if 0 < x * x + y * y <= reach * reach {
+        link_ends += max(columns - x.abs(), 0) * max(rows - y.abs(), 0)
+      }
+    }
+  }
+
+  if link_ends / 2 > 10_000_000 { return (1, 10_000_000) }
+
+  var waterings = 0
+  for index, line in lines {
+    waterings = if line is :water(size) { waterings + min(size, columns * rows) } else { 0 }
+    if columns * rows * waterings > 25_000_000 { return (index + 2, 25_000_000) }
+  }
+
+  none
+}
+
+test "a script is refused just when it passes a limit, at the line that does" (
+  columns: Side,
+  rows: Side,
+  reach: Reach,
+  lines: Lines,
+) {
+  body = lines.map(line => match line {
+    :water(size) => "water 1-{min(size, columns * rows)} 06:00 30m\n"
+    :load => "load 1 at 1\n"
+  })
+
+  mistake = mistake_in("farm {columns} {rows} reach {reach}\n{body.join("")}load 2 at 1")
+  if first_excess(columns, rows, reach, lines) is some((line_number, limit)) {
+    expect mistake is some((at, problem))
+      and at == line_number
+      and problem.message.words().has(limit.with_commas())
+  } else {
+    expect mistake is none
+  }
+}
