@@ -13,8 +13,6 @@
   asking after 20 unanswered requests, and its rounds lengthen. So 32 valves get a short schedule in
   4 minutes at 80% loss, in hours at 90% and in weeks at 95%. The alternative is to keep asking,
   with more chatter when a holder has died. Valves that never stay up for half a second say nothing.
-- **How large a farm should be accepted?** Any that 32 bits can number is. A valve takes about 600
-  bytes before it has a schedule, so the largest run out of memory. The alternative is a fixed limit.
 
 ## Rules that must always hold
 1. No valve waters by a schedule that has only partly arrived, or by pieces of different schedules.
@@ -24,6 +22,7 @@
 5. Once the valves agree, the chatter dies down.
 6. A valve that hears a different version speaks up quickly again.
 7. In one run, a schedule number stands for one list of waterings, at every valve.
+8. A script beyond a limit is refused before anything is simulated.
 
 ## Other rules
 - A valve starts with schedule 0, which waters nothing.
@@ -40,5 +39,7 @@
   cut still arrives.
 - The simulation starts at midnight, and valves know the time of day even after a crash. A valve
   without power doesn't water. One that switches schedules follows the new one at once.
-- Valve numbers have 32 bits, and the simulated clock runs for 10,000 years. The whole of a
-  `settle`'s limit counts towards that.
+- The simulated clock runs for 10,000 years. The whole of a `settle`'s limit counts towards that.
+- A schedule counts towards the limit on waterings even if its load would be refused, or never comes.
+- A `farm` line with too many valves is too large however many digits it has. A `reach` above
+  4,294,967,295 is a badly written line.

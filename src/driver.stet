@@ -5,7 +5,7 @@ import ./mesh { Crashes, Mesh }
 import ./referee { Breach, Referee }
 import ./report
 import ./schedule { ValveId, Version, Watering }
-import ./script { Command, Script }
+import ./script { Command, Script, waterings_in }
 
 // A `settle` ran out of time.
 pub data Unsettled { behind: Size }
@@ -42,7 +42,7 @@ fn obey(edit mesh: Mesh, edit loader: Loader, command: Command) {
     :crashes(uptime) => mesh.set_crashes(Crashes { ..mesh.crashes, uptime })
     :downtime(downtime) => mesh.set_crashes(Crashes { ..mesh.crashes, downtime })
     :tears(tears) => mesh.set_crashes(Crashes { ..mesh.crashes, tears })
-    :load(id, version, waterings) => load(edit mesh, edit loader, id, version, waterings)
+    :load(id, version, waters) => load(edit mesh, edit loader, id, version, waterings_in(waters))
     :off(valves) => for id in valves.first..=valves.last { mesh.switch_off(id) }
     :on(valves) => for id in valves.first..=valves.last { mesh.switch_on(id) }
     :cut(a, b) => mesh.farm.cut(a, b)

@@ -8,8 +8,17 @@ import ./schedule { MinuteOfDay, Minutes, ValveId, Version, Watering }
 // This keeps the simulated clock well inside the range of a Duration.
 const max_time = 10_000 * 365 * 24h
 
+// These keep a slip in a size from taking all the memory.
+const max_valves = 1_000_000
+const max_pairs = 10_000_000
+const max_valves_times_waterings = 25_000_000
+
 pub data Layout { columns: ValveId, rows: ValveId, reach: u32 }
-pub data Valves { first: ValveId, last: ValveId }
+pub data Valves { first: ValveId, last: ValveId } where first <= last
+
+// A `water` line. Its range isn't written out until it's loaded, so that a script takes little
+// memory before it's known to be within the limits.
+pub data Water { valves: Valves, start: MinuteOfDay, minutes: Minutes }
 
 pub type Command =
   | loss(Percent)
@@ -18,7 +27,7 @@ pub type Command =
   | crashes(Period?)
   | downtime(Period)
   | tears(Percent)
-  | load(ValveId, Version, List<Watering>)
+  | load(ValveId, Version, List<Water>)
   | off(Valves)
   | on(Valves)
   | cut(ValveId, ValveId)
@@ -34,14 +43,37 @@ pub spec fn Script.is_within_limits(self) -> Bool {
   valve_count = @layout.columns * @layout.rows
   valve_count <= 1_000_000
     and farm.pairs_within_reach(@layout.columns, @layout.rows, @layout.reach) <= 10_000_000
-    and every command in @commands {
-      if command is :load(_, _, waterings) { valve_count * waterings.size <= 25_000_000 }
+    and every command in @commands { command.is_within_limit(valve_count) }
+}
+
+spec fn Command.is_within_limit(self, valve_count: Int) -> Bool {
+  if self is :load(_, _, waters) { valve_count * watering_count(waters) <= 25_000_000 }
+}
+
+spec fn watering_count(waters: [Water]) -> Int {
+  waters.sum(water => water.valves.last - water.valves.first + 1)
+}
+
+pub fn waterings_in(waters: [Water]) -> List<Watering> {
+  claim result.size == watering_count(waters)
+
+  var waterings = List<Watering>()
+  for at, water in waters {
+    invariant waterings.size == watering_count(waters[..at])
+
+    for valve in water.valves.first..=water.valves.last {
+      waterings.push(Watering { valve, start: water.start, minutes: water.minutes })
     }
+  }
+
+  waterings
 }
 
 pub table Problem | message: Str {
   no_farm         | "a script starts with `farm COLUMNS ROWS` or `farm COLUMNS ROWS reach N`"
-  huge_farm       | "the farm has more valves than 32-bit addresses can name"
+  huge_farm       | "the farm is too large: it may have at most 1,000,000 valves"
+  dense_farm      | "the farm is too large: it may have at most 10,000,000 pairs of valves within reach of each other"
+  huge_schedule   | "the schedule is too large: its waterings times the farm's valves may be at most 25,000,000"
   unknown_command | "that isn't a command, or it has the wrong number of words"
   bad_valve       | "expected the number of a valve on this farm"
   backward_range  | "a range of valves has to start with the lower number"
@@ -58,10 +90,14 @@ pub table Problem | message: Str {
 type Reader {
   valve_count: ValveId,
   commands: List<Command> = [],
-  draft: List<Watering> = [],  // These are the waterings since the last `load`.
+  draft: List<Water> = [],  // These are the `water` lines since the last `load`.
+  draft_waterings: Int = 0,
   draft_line_number: Int = 0,
   elapsed: Duration = 0s,
 }
+  claim @draft_waterings == watering_count(@draft)
+  claim @valve_count * @draft_waterings <= max_valves_times_waterings
+  claim every command in @commands { command.is_within_limit(@valve_count) }
 
 pub fn parse(text: Str) -> Script {
   claim if succeeds { result.is_within_limits() }
@@ -87,23 +123,37 @@ pub fn parse(text: Str) -> Script {
 }
 
 fn parse_layout(words: [Str]) -> Layout {
-  given: Layout? = match words {
+  layout = match words {
     ["farm", columns, rows] => layout_of(columns, rows, "1")
     ["farm", columns, rows, "reach", reach] => layout_of(columns, rows, reach)
-    else => none
+    else => fail Problem.no_farm
   }
 
-  layout = given else fail Problem.no_farm
-  if i128(layout.columns) * layout.rows > 0xffff_ffff { fail Problem.huge_farm }
+  if i128(layout.columns) * layout.rows > max_valves { fail Problem.huge_farm }
+  pairs = farm.pairs_within_reach(layout.columns, layout.rows, layout.reach)
+  if pairs > max_pairs { fail Problem.dense_farm }
   layout
 }
 
-fn layout_of(columns: Str, rows: Str, reach: Str) -> Layout? {
+fn layout_of(columns: Str, rows: Str, reach: Str) -> Layout {
+  if not is_count(columns) or not is_count(rows) { fail Problem.no_farm }
+  steps = reach.to_u64() else fail Problem.no_farm
   Layout {
-    columns: try ValveId.of(try columns.to_u64()),
-    rows: try ValveId.of(try rows.to_u64()),
-    reach: try u32.of(try reach.to_u64()),
+    reach: u32.of(steps) else fail Problem.no_farm,
+    columns: parse_side(columns),
+    rows: parse_side(rows),
   }
+}
+
+// Returns whether it's a whole number above 0, however long.
+fn is_count(word: Str) -> Bool {
+  word.bytes.all(byte => byte.is_digit()) and word.bytes.any(byte => byte != '0')
+}
+
+// A count that doesn't fit is far beyond the limit.
+fn parse_side(count: Str) -> ValveId {
+  number = count.to_u64() else fail Problem.huge_farm
+  ValveId.of(number) else fail Problem.huge_farm
 }
 
 fn Reader.read(edit self, words: [Str], line_number: Int) {
@@ -121,10 +171,20 @@ fn Reader.read(edit self, words: [Str], line_number: Int) {
 }
 
 fn Reader.water(edit self, valves: Valves, start: MinuteOfDay, minutes: Minutes) {
-  for valve in valves.first..=valves.last { @draft.push(Watering { valve, start, minutes }) }
+  waterings = @draft_waterings + valves.last - valves.first + 1
+  if @valve_count * waterings > max_valves_times_waterings { fail Problem.huge_schedule }
+  @draft.push(Water { valves, start, minutes })
+  @draft_waterings = waterings
+}
+
+fn Reader.take_draft(edit self) -> List<Water> {
+  @draft_waterings = 0
+  replace(edit @draft, [])
 }
 
 fn Reader.command(edit self, words: [Str]) -> Command {
+  claim if succeeds { result.is_within_limit(@valve_count) }
+
   match words {
     ["loss", chance] => :loss(parse_percent(chance))
     ["repeats", chance] => :repeats(parse_percent(chance))
@@ -133,8 +193,7 @@ fn Reader.command(edit self, words: [Str]) -> Command {
     ["crashes", "every", uptime] => :crashes(parse_period(uptime))
     ["downtime", average] => :downtime(parse_period(average))
     ["tears", chance] => :tears(parse_percent(chance))
-    ["load", version, "at", valve] =>
-      :load(@valve(valve), parse_version(version), replace(edit @draft, []))
+    ["load", version, "at", valve] => :load(@valve(valve), parse_version(version), @take_draft())
     ["off", valves] => :off(@valves(valves))
     ["on", valves] => :on(@valves(valves))
     ["cut", a, b] => :cut(@valve(a), @other_valve(b, a))
@@ -159,9 +218,9 @@ fn Reader.other_valve(self, word: Str, first: Str) -> ValveId {
 
 fn Reader.valves(self, word: Str) -> Valves {
   (first, last) = word.cut('-')
-  valves = Valves { first: @valve(first), last: @valve(last else first) }
-  if valves.first > valves.last { fail Problem.backward_range }
-  valves
+  (low, high) = (@valve(first), @valve(last else first))
+  if low > high { fail Problem.backward_range }
+  Valves { first: low, last: high }
 }
 
 fn Reader.spend(edit self, word: Str) -> Period {

@@ -33,9 +33,8 @@ test "every command is read" {
     :downtime(90m),
     :tears(100),
     :load(4, 7, [
-      Watering { valve: 1, start: 365, minutes: 30 },
-      Watering { valve: 2, start: 365, minutes: 30 },
-      Watering { valve: 6, start: 1439, minutes: 1440 },
+      Water { valves: Valves { first: 1, last: 2 }, start: 365, minutes: 30 },
+      Water { valves: Valves { first: 6, last: 6 }, start: 1439, minutes: 1440 },
     ]),
     :load(4, 8, []),
     :off(Valves { first: 2, last: 3 }),
@@ -45,6 +44,13 @@ test "every command is read" {
     :run(48h),
     :settle(90s),
     :show,
+  ]
+
+  :load(_, _, waters) = script.commands[7] else panic("the eighth command is a load")
+  expect waterings_in(waters) == [
+    Watering { valve: 1, start: 365, minutes: 30 },
+    Watering { valve: 2, start: 365, minutes: 30 },
+    Watering { valve: 6, start: 1439, minutes: 1440 },
   ]
 }
 
@@ -59,6 +65,20 @@ test mistake_in {
   "\nshow"                                => (2, :no_farm)
   "farm 0 3"                              => (1, :no_farm)
   "farm 4294967295 4294967295"            => (1, :huge_farm)
+  "farm 4294967296 1"                     => (1, :huge_farm)
+  "farm 1 99999999999999999999"           => (1, :huge_farm)
+  "farm 99999999999999999999 0"           => (1, :no_farm)
+  "farm 2 -2"                             => (1, :no_farm)
+  "farm 2 2 reach x"                      => (1, :no_farm)
+  "farm 2 2 reach 4294967296"             => (1, :no_farm)
+  "farm 1000 1000"                        => none
+  "\nfarm 101 9901"                       => (2, :huge_farm)
+  "farm 1000001 1 reach 1000000"          => (1, :huge_farm)
+  "farm 400013 1 reach 25"                => none
+  "farm 1 400014 reach 25"                => (1, :dense_farm)
+  "farm 4472 1 reach 4294967295"          => none
+  "farm 4473 1 reach 4472\ncut 1 2"       => (1, :dense_farm)
+  "farm 1 400013 reach 25\nlink 1 99"     => none
   "farm 2 2\nfarm 2 2"                    => (2, :unknown_command)
   "farm 2 2\nrun"                         => (2, :unknown_command)
   "farm 2 2\noff 0"                       => (2, :bad_valve)
@@ -84,6 +104,13 @@ test mistake_in {
   "farm 2 2\nwater 1 06:00 90s"           => (2, :bad_minutes)
   "farm 2 2\nwater 1 06:00 25h"           => (2, :bad_minutes)
   "farm 2 2\nwater 1 06:00 5m\nsettle 1h" => (2, :never_loaded)
+}
+
+test "a schedule may be exactly at its limit, and each one is counted by itself" {
+  full = "farm 100 100\nwater 1-2499 06:00 5m\nwater 7 07:00 5m\n"
+  expect mistake_in("{full}load 1 at 1\nwater 2501-5000 06:00 5m\nload 2 at 1") is none
+  expect mistake_in("{full}show\nwater 7 07:00 5m\nload 1 at 1") == (5, :huge_schedule)
+  expect mistake_in("{full}water 7 07:00 5m") == (4, :huge_schedule)
 }
 
 // Farms and schedules of these sizes fall on both sides of each limit.
