@@ -1,18 +1,7 @@
 # Notes
 
 ## Open questions about the spec
-- **May a valve keep quiet for ever?** The spec says that a valve keeps quiet if enough neighbors
-  have just said the same thing, and also that every valve with a path must get the newest schedule.
-  These clash when two valves are the only bridge between two fields, and each is hushed by its own
-  side in every round. The second rule wins: after seven quiet rounds in a row, a valve speaks.
-- **May an older schedule overwrite the saved pieces of the newest?** It may, once the newest one's
-  holder has been silent for 20 requests, so that a dead holder blocks nothing. But if holders of two
-  long schedules come and go by turns, each undoes the other's work. With 600 pieces in spells of
-  5 s, that took 400 to 2,200 spells and not 9. The alternative is a third bank of flash.
-- **How poor a radio has to work well?** The spec only says "eventually". A valve that's behind stops
-  asking after 20 unanswered requests, and its rounds lengthen. So 32 valves get a short schedule in
-  4 minutes at 80% loss, in hours at 90% and in weeks at 95%. The alternative is to keep asking,
-  with more chatter when a holder has died. Valves that never stay up for half a second say nothing.
+None.
 
 ## Rules that must always hold
 1. No valve waters by a schedule that has only partly arrived, or by pieces of different schedules.
@@ -26,6 +15,13 @@
 
 ## Other rules
 - A valve starts with schedule 0, which waters nothing.
+- A valve speaks after seven quiet rounds in a row, even if enough neighbors have just said the same
+  thing. Otherwise two valves that are the only bridge between two fields could be hushed for ever.
+- A valve stops asking after 20 unanswered requests, until it hears a holder again.
+- An older schedule may overwrite saved pieces of the newest, once its holder has gone silent for
+  those 20 requests. There's no third bank of flash. So holders of two long schedules that come and
+  go by turns undo each other's work.
+- A valve that never stays up for half a second says nothing.
 - A load restarts a valve that has crashed, even if it's then refused. A load is never torn.
 - A load that's refused still takes the waterings before it, so the next `load` doesn't get them.
 - A schedule only counts as reachable while some valve holds all of it. If its last holder dies
