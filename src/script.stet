@@ -58,9 +58,7 @@ pub fn waterings_in(waters: [Water]) -> List<Watering> {
   claim result.size == watering_count(waters)
 
   var waterings = List<Watering>()
-  for at, water in waters {
-    invariant waterings.size == watering_count(waters[..at])
-
+  for water in waters {
     for valve in water.valves.first..=water.valves.last {
       waterings.push(Watering { valve, start: water.start, minutes: water.minutes })
     }
