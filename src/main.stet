@@ -4,12 +4,18 @@ import io
 import system
 import ./driver { Unsettled }
 import ./farm { Farm }
+import ./mesh { Mesh }
 import ./referee { Breach, Referee }
 import ./script
+import ./valve { Valve }
 
 // Nothing is simulated until the whole script is known to be within the limits.
 claim before driver.play(played, _) { played.is_within_limits() }
 claim never uses Farm.new except [driver.play]
+
+// `play` claims that a number stands for one schedule, and no load can get around that claim.
+claim never uses Mesh.load except [driver.play]
+claim never uses Valve.load except [Mesh.load]
 
 // Simulates a farm of valve radios that spread watering schedules. Reads the script from standard
 // input if none is named.
