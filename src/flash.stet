@@ -12,7 +12,7 @@ pub data Flash { banks: [Bank; 2] = [Bank {}, Bank {}] }
 
 fn checksum_of(piece: Piece) -> u32 {
   label = piece.label
-  contents = schedule.digest_of(label.version, piece.waterings)
+  contents = schedule.digest_of(label.version, label.start, piece.waterings)
   crc.crc32(0, concat([
     contents.be_bytes(),
     label.digest.be_bytes(),

@@ -1,6 +1,6 @@
 import ./samples { sample }
 
-type Field = version | digest | piece_count | index | waterings
+type Field = version | digest | piece_count | start | index | waterings
 
 test "a page is dropped if any field of its piece is spoiled, and the others stay" {
   var bank = Bank {}
@@ -10,6 +10,7 @@ test "a page is dropped if any field of its piece is spoiled, and the others sta
     :version => piece.label.version += 1
     :digest => piece.label.digest ^= 1
     :piece_count => piece.label.piece_count += 1
+    :start => piece.label.start += 1m
     :index => piece.index += 1
     :waterings => piece.waterings[7].valve += 1
   }

@@ -14,11 +14,14 @@ pub type Version = Int where it >= 0
 pub type MinuteOfDay = Int where 0 <= it < minutes_per_day
 pub type Minutes = Int where 1 <= it <= minutes_per_day
 
+// When a schedule takes over, counted from day 1 00:00.
+pub type Start = Duration where it >= 0s
+
 // Opens one valve at the same time every day. It may run past midnight.
 pub data Watering { valve: ValveId, start: MinuteOfDay, minutes: Minutes }
 
 // Names a schedule. The digest tells apart two schedules that were given the same number.
-pub data Label { version: Version, digest: u64, piece_count: PieceCount }
+pub data Label { version: Version, digest: u64, piece_count: PieceCount, start: Start }
 pub type PieceCount = Int where it >= 1
 
 pub data Piece { label: Label, index: Size, waterings: List<Watering> }
@@ -30,13 +33,14 @@ pub type Schedule { pub readonly label: Label, pub readonly pieces: List<Piece> 
 
   // Its waterings fit in a list and match its digest, so a valve that gets every piece can run it.
   claim joined(@pieces).size <= 1 << 48
-  claim digest_of(@label.version, joined(@pieces)) == @label.digest
+  claim digest_of(@label.version, @label.start, joined(@pieces)) == @label.digest
 
 // Any two different labels are ordered, so neighbors always agree on which of them is behind.
 pub fn Label.is_newer_than(self, other: Label) -> Bool {
   claim if @version != other.version { result == (@version > other.version) }
 
-  (@version, @digest, @piece_count) > (other.version, other.digest, other.piece_count)
+  (@version, @digest, @piece_count, @start)
+    > (other.version, other.digest, other.piece_count, other.start)
 }
 
 pub proof fn one_of_two_labels_is_newer(a: Label, b: Label) {
@@ -44,9 +48,10 @@ pub proof fn one_of_two_labels_is_newer(a: Label, b: Label) {
   claim not (a.is_newer_than(b) and b.is_newer_than(a))
 }
 
-pub fn digest_of(version: Version, waterings: [Watering]) -> u64 {
+pub fn digest_of(version: Version, start: Start, waterings: [Watering]) -> u64 {
   var hash = sha256.Sha256.new()
   hash.add(u64(version).be_bytes())
+  hash.add(u64(start.micros()).be_bytes())
   for watering in waterings {
     hash.add(u32(watering.valve).be_bytes())
     hash.add(u16(watering.start).be_bytes())
@@ -57,11 +62,12 @@ pub fn digest_of(version: Version, waterings: [Watering]) -> u64 {
 }
 
 // Cuts the waterings into pieces. A schedule with no waterings has one empty piece.
-pub fn Schedule.new(version: Version, waterings: [Watering]) -> Schedule {
+pub fn Schedule.new(version: Version, waterings: [Watering], start: Start = 0s) -> Schedule {
   claim result.label.version == version and result.waterings() == waterings
+  claim result.label.start == start
 
   piece_count = max(waterings.size.ceil_div(waterings_per_piece), 1)
-  label = Label { version, digest: digest_of(version, waterings), piece_count }
+  label = Label { version, digest: digest_of(version, start, waterings), piece_count, start }
   pieces = List.filled_by(piece_count, index => Piece {
     label,
     index,
@@ -103,7 +109,7 @@ pub fn Schedule.checked(label: Label, take pieces: List<Piece>) -> Schedule? {
     if piece.label != label or piece.index != index { return none }
   }
 
-  if digest_of(label.version, waterings_in(pieces)) != label.digest { return none }
+  if digest_of(label.version, label.start, waterings_in(pieces)) != label.digest { return none }
   Schedule { label, pieces }
 }
 

@@ -1,7 +1,11 @@
 import ./samples { sample }
 
-test "a schedule's own pieces pass the check" (version: Version, waterings: List<Watering>) {
-  schedule = Schedule.new(version, waterings)
+test "a schedule's own pieces pass the check" (
+  version: Version,
+  waterings: List<Watering>,
+  start: Start,
+) {
+  schedule = Schedule.new(version, waterings, start)
   expect schedule.waterings() == waterings
   expect schedule.pieces.all(piece => piece.waterings.size <= 8)
   expect Schedule.checked(schedule.label, schedule.pieces) == schedule
@@ -45,6 +49,12 @@ test "an old schedule can't pass under a higher number" {
   expect Schedule.checked(label, [Piece { ..piece, label }]) is none
 }
 
+test "a schedule can't pass under another start" {
+  piece = sample(1, 1, start: 24h).pieces[0]
+  label = Label { ..piece.label, start: each(0s, 24h - 1m, 48h) }
+  expect Schedule.checked(label, [Piece { ..piece, label }]) is none
+}
+
 fn is_open_at(valve: ValveId, minute: MinuteOfDay) -> Bool {
   morning = Watering { valve: 1, start: 360, minutes: 30 }
   overnight = Watering { valve: 2, start: 1430, minutes: 20 }
@@ -64,7 +74,7 @@ test is_open_at {
 }
 
 fn digest_with(valve: ValveId, start: MinuteOfDay, minutes: Minutes) -> u64 {
-  digest_of(1, [Watering { valve, start, minutes }])
+  digest_of(1, 0s, [Watering { valve, start, minutes }])
 }
 
 test "the digest depends on every byte of a watering" {
