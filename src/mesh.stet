@@ -110,7 +110,7 @@ pub fn Mesh.switch_on(edit self, id: ValveId) {
   edit node = @nodes[id - 1]
   if node.state is :up(_) { return }
   valve = Valve.boot(id, node.flash(), @now, random.new(@rng.next()))
-  @referee.see_running(id, valve.store.running)
+  @referee.see_running(id, valve.store.held)
   node.state = :up(valve)
   node.wake_at = none
   @plan_flip(id)
@@ -183,7 +183,7 @@ fn Mesh.deliver(edit self, id: ValveId, from: ValveId, message: Message) {
     torn = power_cut.tear(before, valve.store.flash, edit @rng)
 
     // The piece may have been the last one, and saved just in time.
-    @nodes[id - 1].held = Store.open(torn).running.label
+    @nodes[id - 1].held = Store.open(torn).held.label
     @crash(id, torn)
   } else {
     @follow_up(id)
@@ -253,7 +253,7 @@ fn Mesh.follow_up(edit self, id: ValveId) {
   edit node = @nodes[id - 1]
   :up(valve) = node.state else panic("only a valve that's up does anything")
   if valve.label() != node.held {
-    @referee.see_running(id, valve.store.running)
+    @referee.see_running(id, valve.store.held)
     node.held = valve.label()
   }
 

@@ -10,7 +10,7 @@ fn Mesh.load_sample(edit self, id: ValveId, version: Version, pieces: Int, flavo
 fn Mesh.versions(self) -> List<Version> { @nodes.map(node => node.held.version) }
 
 fn Mesh.all_hold(self, schedule: Schedule) -> Bool {
-  @nodes.all(node => node.state is :up(valve) and valve.store.running == schedule)
+  @nodes.all(node => node.state is :up(valve) and valve.store.held == schedule)
 }
 
 // Gives the timers an hour to lengthen, and then counts what's said in ten longest rounds.
@@ -373,7 +373,7 @@ test "whatever happens, the newest schedule ends up everywhere and the farm goes
 }
 
 fn Mesh.labels_in_flash(self) -> List<Label> {
-  @nodes.map(node => Store.open(node.flash()).running.label)
+  @nodes.map(node => Store.open(node.flash()).held.label)
 }
 
 // A slow model of `behind`, which reads the flash and passes each label on a hop at a time.

@@ -1,23 +1,23 @@
-// The schedule that a valve waters by, and the pieces that it has of a newer one.
+// One whole schedule on one flash chip, and the pieces that have come of a newer one.
 //
-// The running schedule stays in one bank of the flash while pieces are written to the other, the
-// spare. No record says which is which: after a crash, the newest bank that passes the check runs.
+// The held schedule stays in one bank of the flash while pieces are written to the other, the
+// spare. No record says which is which: after a crash, the newest bank that passes the check wins.
 // So there's no moment at which a power cut could leave a valve without a schedule.
 import ./flash { Bank, Flash }
 import ./schedule { Label, Piece, Schedule }
 
 type Side = Int where 0 <= it <= 1
 
-pub type Store { pub readonly running: Schedule, pub readonly flash: Flash, active: Side }
-  // A schedule is saved, and passes the check, before it runs.
-  claim @flash.banks[@active].schedule() == @running or @running == Schedule.blank()
+pub type Store { pub readonly held: Schedule, pub readonly flash: Flash, active: Side }
+  // A schedule is saved, and passes the check, before it's held.
+  claim @flash.banks[@active].schedule() == @held or @held == Schedule.blank()
 
   // No newer schedule is left lying whole in the flash, so there's always a piece to ask for.
-  claim every side in 0..2 { not @flash.banks[side].is_full_of_newer_than(@running.label) }
+  claim every side in 0..2 { not @flash.banks[side].is_full_of_newer_than(@held.label) }
 
-  // The running schedule never goes back, and no call writes to the bank that it was in.
+  // The held schedule never goes back, and no call writes to the bank that it was in.
   claim every method {
-    not (old @running.label).is_newer_than(@running.label)
+    not (old @held.label).is_newer_than(@held.label)
       and identical(@flash.banks[old @active], (old @flash).banks[old @active])
   }
 
@@ -26,23 +26,23 @@ pub type Store { pub readonly running: Schedule, pub readonly flash: Flash, acti
 pub proof fn a_crash_never_goes_back(store: Store, torn: Flash) {
   require identical(torn.banks[store.active], store.flash.banks[store.active])
 
-  claim not store.running.label.is_newer_than(Store.open(torn).running.label)
-  claim Store.open(torn).running.label.version >= store.running.label.version
+  claim not store.held.label.is_newer_than(Store.open(torn).held.label)
+  claim Store.open(torn).held.label.version >= store.held.label.version
 }
 
 // Starts from whatever the flash holds, even if the power failed in the middle of a write.
 pub fn Store.open(take flash: Flash) -> Store {
-  claim not Schedule.blank().label.is_newer_than(result.running.label)
+  claim not Schedule.blank().label.is_newer_than(result.held.label)
   claim every side in 0..2 {
     if (old flash).banks[side].schedule() is some(saved) { not result.wants(saved.label) }
   }
 
-  (running, active) = newest_in(flash)
-  tidy(edit flash.banks[1 - active], running.label)
+  (held, active) = newest_in(flash)
+  tidy(edit flash.banks[1 - active], held.label)
 
   // If neither bank passed the check, this one may be full of bad pieces too.
-  if flash.banks[active].is_full_of_newer_than(running.label) { flash.banks[active] = Bank {} }
-  Store { running, flash, active }
+  if flash.banks[active].is_full_of_newer_than(held.label) { flash.banks[active] = Bank {} }
+  Store { held, flash, active }
 }
 
 fn newest_in(flash: Flash) -> (Schedule, Side) {
@@ -52,29 +52,29 @@ fn newest_in(flash: Flash) -> (Schedule, Side) {
     if flash.banks[side].schedule() is some(saved) { not saved.label.is_newer_than(result.0.label) }
   }
 
-  var running = Schedule.blank(), active: Side = 0
+  var held = Schedule.blank(), active: Side = 0
   for side in 0..2 {
-    if flash.banks[side].schedule() is some(found) and found.label.is_newer_than(running.label) {
-      running = found
+    if flash.banks[side].schedule() is some(found) and found.label.is_newer_than(held.label) {
+      held = found
       active = side
     }
   }
 
-  (running, active)
+  (held, active)
 }
 
 // Keeps only the good pieces of newer schedules, so that later restarts have less to check.
-fn tidy(edit spare: Bank, running: Label) {
-  claim not spare.is_full_of_newer_than(running)
+fn tidy(edit spare: Bank, held: Label) {
+  claim not spare.is_full_of_newer_than(held)
 
-  spare.keep_pages_newer_than(running)
+  spare.keep_pages_newer_than(held)
   spare.drop_spoiled_pages()
-  if spare.is_full_of_newer_than(running) { spare = Bank {} }
+  if spare.is_full_of_newer_than(held) { spare = Bank {} }
 }
 
 fn Store.spare(self) -> Side { 1 - @active }
 
-pub fn Store.wants(self, label: Label) -> Bool { label.is_newer_than(@running.label) }
+pub fn Store.wants(self, label: Label) -> Bool { label.is_newer_than(@held.label) }
 
 // Returns whether that piece of a newer schedule has been saved.
 pub fn Store.has(self, label: Label, index: Int) -> Bool {
@@ -89,15 +89,15 @@ pub proof fn a_piece_is_missing(store: Store, label: Label) {
   prove not store.flash.banks[store.spare()].has_all(label)
 }
 
-// The schedule is newer than the running one, and no wrong piece has been saved under its label.
+// The schedule is newer than the held one, and no wrong piece has been saved under its label.
 pub spec fn Store.is_ready_for(self, next: Schedule) -> Bool {
   @wants(next.label) and @flash.banks[@spare()].agrees_with(next)
 }
 
 // This is `before` with one more piece of `next`, unless that piece made it switch.
 pub spec fn Store.has_gained(self, before: Store, next: Schedule, piece: Piece) -> Bool {
-  @running == next
-    or (@running == before.running
+  @held == next
+    or (@held == before.held
       and @is_ready_for(next)
       and @has(next.label, piece.index)
       and every index in 0..next.label.piece_count {
@@ -109,7 +109,7 @@ pub spec fn Store.has_gained(self, before: Store, next: Schedule, piece: Piece) 
 // if the piece was of no use.
 pub fn Store.add(edit self, piece: Piece) -> Bool {
   claim if not result { identical(self, old self) }
-  claim @running == old @running or @running.label == piece.label
+  claim @held == old @held or @held.label == piece.label
   claim every next: Schedule {
     if old @is_ready_for(next) and next.has(piece) { @has_gained(old self, next, piece) }
   }
@@ -123,37 +123,37 @@ pub fn Store.add(edit self, piece: Piece) -> Bool {
     if old @is_ready_for(next) and next.has(piece) { written.agrees_with(next) }
   }
 
-  check_spare(edit @flash, edit @running, edit @active)
+  check_spare(edit @flash, edit @held, edit @active)
   true
 }
 
-// Saves a whole schedule and switches to it. Returns false unless it's newer than the running one.
+// Saves a whole schedule and switches to it. Returns false unless it's newer than the held one.
 pub fn Store.install(edit self, schedule: Schedule) -> Bool {
   claim result == old @wants(schedule.label)
-  claim if result { @running == schedule } else { identical(self, old self) }
+  claim if result { @held == schedule } else { identical(self, old self) }
 
   if not @wants(schedule.label) { return false }
   @flash.banks[@spare()].write_all(schedule)
-  check_spare(edit @flash, edit @running, edit @active)
+  check_spare(edit @flash, edit @held, edit @active)
   true
 }
 
 // A spare that's full of a newer schedule is either switched to or erased. If it were left, a bad
 // piece in it would never be asked for again. One that's still full of an older schedule mustn't be
 // erased, since it may have pieces of a longer, newer one on its later pages.
-fn check_spare(edit flash: Flash, edit running: Schedule, edit active: Side) {
-  proved require not flash.banks[active].is_full_of_newer_than(running.label)
-  claim every side in 0..2 { not flash.banks[side].is_full_of_newer_than(running.label) }
-  claim if (old flash).banks[1 - old active].is_full_of_newer_than((old running).label) {
-    if (old flash).banks[1 - old active].schedule() is some(found) { running == found }
+fn check_spare(edit flash: Flash, edit held: Schedule, edit active: Side) {
+  proved require not flash.banks[active].is_full_of_newer_than(held.label)
+  claim every side in 0..2 { not flash.banks[side].is_full_of_newer_than(held.label) }
+  claim if (old flash).banks[1 - old active].is_full_of_newer_than((old held).label) {
+    if (old flash).banks[1 - old active].schedule() is some(found) { held == found }
   } else {
-    identical(flash, old flash) and running == old running and active == old active
+    identical(flash, old flash) and held == old held and active == old active
   }
 
   spare = 1 - active
-  if not flash.banks[spare].is_full_of_newer_than(running.label) { return }
+  if not flash.banks[spare].is_full_of_newer_than(held.label) { return }
   if flash.banks[spare].schedule() is some(found) {
-    running = found
+    held = found
     active = spare
   } else {
     flash.banks[spare] = Bank {}

@@ -2,34 +2,32 @@ import random
 import ./power_cut
 import ./samples { sample }
 
-fn store_running(schedule: Schedule) -> Store {
+fn store_holding(schedule: Schedule) -> Store {
   var store = Store.open(Flash {})
   expect store.install(schedule)
   store
 }
 
-test "a new valve has the blank schedule" {
-  expect Store.open(Flash {}).running == Schedule.blank()
-}
+test "a new valve has the blank schedule" { expect Store.open(Flash {}).held == Schedule.blank() }
 
 test "the old schedule runs until the last piece is in, and a restart loses no piece" {
   previous = sample(1, 2)
   next = sample(2, 3)
-  var store = store_running(previous)
+  var store = store_holding(previous)
   expect store.add(next.pieces[2]) and store.add(next.pieces[0])
   expect not store.add(next.pieces[0])
-  expect store.running == previous
+  expect store.held == previous
 
   store = Store.open(store.flash)
-  expect store.running == previous
+  expect store.held == previous
   expect store.missing(next.label, 16) == [1]
   expect store.add(next.pieces[1])
-  expect store.running == next and Store.open(store.flash).running == next
+  expect store.held == next and Store.open(store.flash).held == next
 }
 
 test "a piece that's saved beside a shorter, older schedule is kept, even across a restart" {
   next = sample(3, 2)
-  var store = store_running(sample(1, 1))
+  var store = store_holding(sample(1, 1))
   expect store.install(sample(2, 1)) and store.add(next.pieces[1])
   expect store.missing(next.label, 16) == [0]
 
@@ -39,17 +37,17 @@ test "a piece that's saved beside a shorter, older schedule is kept, even across
 }
 
 test "an older schedule is refused, whole or in pieces" {
-  var store = store_running(sample(5, 1))
+  var store = store_holding(sample(5, 1))
   expect not store.add(sample(4, 1).pieces[0])
   expect not store.install(sample(4, 1)) and not store.install(sample(5, 1))
-  expect store.running == sample(5, 1)
+  expect store.held == sample(5, 1)
 }
 
 test "after a bad piece fails the check, the schedule is fetched again" {
   next = sample(2, 2)
-  var store = store_running(sample(1, 2))
+  var store = store_holding(sample(1, 2))
   expect store.add(Piece { ..next.pieces[0], waterings: [] }) and store.add(next.pieces[1])
-  expect store.running == sample(1, 2)
+  expect store.held == sample(1, 2)
   expect store.missing(next.label, 16) == [0, 1] and store.missing(next.label, 1) == [0]
 }
 
@@ -58,13 +56,13 @@ test "a bank that's full of bad pieces at a restart is never in the way" {
   var flash = Flash {}
   flash.banks[each(0, 1)].write(Piece { ..bad.pieces[0], waterings: [] })
   var store = Store.open(flash)
-  expect store.running == Schedule.blank() and store.missing(bad.label, 16) == [0]
+  expect store.held == Schedule.blank() and store.missing(bad.label, 16) == [0]
   expect store.install(sample(1, 1)) and store.missing(bad.label, 16) == [0]
 }
 
 test "a page that a power cut spoiled is the only one that's fetched again" {
   next = sample(2, 3)
-  var store = store_running(sample(1, 2))
+  var store = store_holding(sample(1, 2))
   expect store.add(next.pieces[0]) and store.add(next.pieces[1])
   var flash = copy store.flash
   flash.banks[store.spare()].pages[1].piece.waterings.clear()
@@ -101,13 +99,13 @@ test "whatever is written or torn, a whole schedule runs, and never an older one
       store = Store.open(power_cut.tear(before.flash, store.flash, edit rng))
     }
 
-    expect store.running == before.running or schedules.has(store.running)
-    expect store.running.label.version >= before.running.label.version
-    expect Store.open(store.flash).running == store.running
+    expect store.held == before.held or schedules.has(store.held)
+    expect store.held.label.version >= before.held.label.version
+    expect Store.open(store.flash).held == store.held
   }
 
   // Nothing that's left in the flash gets in the way of the next schedule.
   newest = sample(4, 3)
   for index in store.missing(newest.label, 16) { expect store.add(newest.pieces[index]) }
-  expect store.running == newest
+  expect store.held == newest
 }

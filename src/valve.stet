@@ -47,13 +47,11 @@ pub type Valve {
   send_at: Duration = 0s,
 }
   // Whatever it hears, a valve never goes back to an older schedule.
-  claim every method {
-    not (old @store.running.label).is_newer_than(@store.running.label)
-  }
+  claim every method { not (old @store.held.label).is_newer_than(@store.held.label) }
 
 // The flash is all that a valve has left after a crash.
 pub fn Valve.boot(id: ValveId, take flash: Flash, now: Duration, take rng: Rng) -> Valve {
-  claim result.store.running == Store.open(old flash).running
+  claim result.store.held == Store.open(old flash).held
   claim result.timer.has_begun_by(now)
   claim every ally: ValveId { result.timer.will_speak_by(now + 1s, ally) }
 
@@ -61,16 +59,16 @@ pub fn Valve.boot(id: ValveId, take flash: Flash, now: Duration, take rng: Rng) 
   Valve { id, store: Store.open(flash), timer, rng }
 }
 
-pub fn Valve.label(self) -> Label { @store.running.label }
+pub fn Valve.label(self) -> Label { @store.held.label }
 
-pub fn Valve.is_open(self, minute: MinuteOfDay) -> Bool { @store.running.opens(@id, minute) }
+pub fn Valve.is_open(self, minute: MinuteOfDay) -> Bool { @store.held.opens(@id, minute) }
 
 pub fn Valve.would_load(self, version: Version) -> Bool { version > @label().version }
 
 // Takes a schedule from the farmer. Returns false unless its number is above the running one's.
 pub fn Valve.load(edit self, now: Duration, schedule: Schedule) -> Bool {
   claim result == (schedule.label.version > old @label().version)
-  claim if result { @store.running == schedule } else { identical(@store, old @store) }
+  claim if result { @store.held == schedule } else { identical(@store, old @store) }
   claim if old @timer.has_begun_by(now) { @timer.has_begun_by(now) }
 
   // However quiet the farm has been, the news doesn't wait for the end of a long round.
@@ -87,7 +85,7 @@ pub fn Valve.receive(edit self, now: Duration, from: ValveId, message: Message) 
   // Each piece of a newer schedule is kept, until the last one makes it switch.
   claim every next: Schedule {
     if old @is_ready_for(next) and leaves_room_for(message, next, old @label()) {
-      (@store.running == next or @is_ready_for(next))
+      (@store.held == next or @is_ready_for(next))
         and if message is :piece(piece) and next.has(piece) {
           @store.has_gained(old @store, next, piece)
         } else {
@@ -194,7 +192,7 @@ pub fn Valve.wake(edit self, now: Duration) -> List<Message> {
   claim every message in result {
     match message {
       :announce(label) => label == @label()
-      :piece(piece) => @store.running.has(piece)
+      :piece(piece) => @store.held.has(piece)
       :request(request) =>
         (old @fetch) is some(fetch) and request.label == fetch.label and request.to == fetch.holder
     }
@@ -235,12 +233,12 @@ fn Valve.next_request(edit self, now: Duration) -> Request? {
 
 fn Valve.next_piece(edit self, now: Duration) -> Piece? {
   claim if not (old @owed).is_empty() and now >= old @send_at {
-    result == @store.running.pieces[(old @owed)[0]] and @owed == (old @owed)[1..]
+    result == @store.held.pieces[(old @owed)[0]] and @owed == (old @owed)[1..]
   } else {
     result is none and @owed == old @owed
   }
 
   if @owed.is_empty() or now < @send_at { return none }
   @send_at = now + gap_between_pieces
-  @store.running.pieces[@owed.remove(0)]
+  @store.held.pieces[@owed.remove(0)]
 }

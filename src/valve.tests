@@ -117,7 +117,7 @@ test "a valve switches on hearing each piece once, in any order, whatever it ran
     valve.receive(0s, 7, :piece(next.pieces[index]))
   }
 
-  expect valve.store.running.label == next.label
+  expect valve.store.held.label == next.label
 }
 
 // A real valve meets the conditions of this proof, so it isn't about nothing.
@@ -153,7 +153,7 @@ test "crashes between the pieces don't make a valve need any of them twice" (
       valve.receive(0s, 7, :piece(piece))
     }
 
-    expect valve.store.running == next
+    expect valve.store.held == next
   }
 }
 
@@ -236,7 +236,7 @@ test "an older schedule can't interrupt a fetch, but is taken once the holder ha
 
   expect requests_in(valve.run_until(1h)).size == 20
   valve.receive(1h, 8, :piece(middle.pieces[0]))
-  expect valve.store.running == middle
+  expect valve.store.held == middle
 }
 
 test "a valve keeps asking a holder that keeps answering, and only then makes 20 more requests" {
@@ -281,7 +281,7 @@ test "word of another schedule, or from a neighbor that's also asking, doesn't k
 test "the farmer's schedule needs a higher number" {
   var valve = valve_running(sample(2, 1))
   expect not valve.load(0s, each(sample(1, 1), sample(2, 1), sample(2, 1, each(1..5))))
-  expect valve.store.running == sample(2, 1)
+  expect valve.store.held == sample(2, 1)
 }
 
 test "a valve isn't upset by any messages at all" (heard: List<(ValveId, Message)>) {
@@ -290,7 +290,7 @@ test "a valve isn't upset by any messages at all" (heard: List<(ValveId, Message
     valve.receive(now, from, message)
     now += 400ms
     _ = valve.run_until(now)
-    expect valve.store.running == sample(2, 3)
+    expect valve.store.held == sample(2, 3)
   }
 
   // With nothing more to hear, it goes back to one announcement in a longest round.

@@ -52,7 +52,7 @@ pub fn switches_once_sent_every_piece(take valve: Valve, next: Schedule, events:
       :wake(now) => _ = valve.wake(now)
     }
 
-    if valve.store.running == next { return true }
+    if valve.store.held == next { return true }
   }
 
   proof store.a_piece_is_missing(valve.store, next.label)
