@@ -57,6 +57,10 @@ pub fn Bank.has(self, label: Label, index: Int) -> Bool {
   @pages.get(index) is some(page) and page.piece.label == label
 }
 
+pub fn Bank.has_any(self, label: Label) -> Bool {
+  @pages.any((_, page) => page.piece.label == label)
+}
+
 // Returns the label if the bank has a page for each of its pieces.
 pub fn Bank.full_label(self) -> Label? {
   claim if result is some(full) { @has_all(full) }

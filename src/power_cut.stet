@@ -1,7 +1,13 @@
 // Simulates what a power cut in the middle of writing leaves in a valve's flash.
 import random { Rng }
+import ./agenda { Saved }
 import ./flash { Flash, Page }
 import ./schedule { Watering }
+
+pub fn tear_chips(before: Saved, after: Saved, edit rng: Rng) -> Saved {
+  first = tear(before.chips[0], after.chips[0], edit rng)
+  Saved { chips: [first, tear(before.chips[1], after.chips[1], edit rng)] }
+}
 
 // Each page that was being changed ends up as it was, as it was meant to be, blank or garbled. This
 // assumes nothing about the order of the writes.

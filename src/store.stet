@@ -81,6 +81,11 @@ pub fn Store.has(self, label: Label, index: Int) -> Bool {
   @flash.banks[@spare()].has(label, index)
 }
 
+// Returns whether that's a newer schedule, of which some piece has been saved.
+pub fn Store.has_begun(self, label: Label) -> Bool {
+  @wants(label) and @flash.banks[@spare()].has_any(label)
+}
+
 pub proof fn a_piece_is_missing(store: Store, label: Label) {
   require store.wants(label)
 

@@ -1,0 +1,105 @@
+// The schedule that a valve waters by, and the one that waits for its start.
+//
+// Each is in a store of its own, on its own flash chip. At a start the two stores change roles, and
+// nothing is written. No record says which is which: the newest schedule that has started runs, and
+// the other waits if it's newer. So a start needs neither the radio nor power.
+import ./flash { Flash }
+import ./schedule { Label, Piece, Schedule, Start }
+import ./store { Store }
+
+// All that a valve keeps through a crash.
+pub data Saved { chips: [Flash; 2] = [Flash {}, Flash {}] }
+
+// Names a valve's schedules.
+pub data Holding { running: Label, waiting: Label? = none }
+
+// Returns what it has become by then, if the valve has taken nothing new.
+pub fn Holding.at(self, now: Duration) -> Holding {
+  if @waiting is some(next) and next.start <= now { Holding { running: next } } else { self }
+}
+
+pub fn Holding.has(self, label: Label) -> Bool { label == @running or @waiting == label }
+
+// Returns the schedule that one with that start has to beat.
+pub fn Holding.rival(self, start: Start, now: Duration) -> Label {
+  if start <= now { @at(now).running } else { @waiting else @running }
+}
+
+pub fn Holding.would_take(self, label: Label, now: Duration) -> Bool {
+  label.is_newer_than(@rival(label.start, now))
+}
+
+type Side = Int where 0 <= it <= 1
+
+// `now` is the latest time that it has been told.
+pub type Agenda { stores: [Store; 2], active: Side, pub readonly now: Duration }
+
+// Starts from whatever the flash holds, even if the power failed in a write or a start has passed.
+pub fn Agenda.open(take saved: Saved, now: Duration) -> Agenda {
+  stores = [Store.open(saved.chips[0]), Store.open(saved.chips[1])]
+  side = if stores[0].held.label.start <= now { 0 } else { 1 }
+  if stores[side].held.label.start > now { panic("one store has the schedule that was running") }
+  active = side_to_run(stores, side, now)
+  Agenda { stores, active, now }
+}
+
+// The other store takes over if its schedule is newer and has started.
+fn side_to_run(stores: [Store; 2], active: Side, now: Duration) -> Side {
+  other = stores[1 - active].held.label
+  if other.start <= now and stores[active].wants(other) { 1 - active } else { active }
+}
+
+pub fn Agenda.saved(self) -> Saved { Saved { chips: [@stores[0].flash, @stores[1].flash] } }
+
+pub fn Agenda.running(self) -> read Schedule { @stores[@active].held }
+
+// A schedule in the other store that isn't newer has had its day, or was dropped.
+pub fn Agenda.waiting(self) -> read Schedule? {
+  other = @stores[1 - @active].held
+  if @stores[@active].wants(other.label) { other } else { none }
+}
+
+pub fn Agenda.holding(self) -> Holding {
+  Holding { running: @running().label, waiting: @waiting()?.label }
+}
+
+// Lets time pass. The waiting schedule runs if its start has come.
+pub fn Agenda.advance(edit self, now: Duration) {
+  if now <= @now { return }
+  active = side_to_run(@stores, @active, now)
+  @now = now
+  @active = active
+}
+
+pub fn Agenda.wants(self, label: Label) -> Bool { @holding().would_take(label, @now) }
+
+// Returns the store that a wanted schedule is saved in. One that has started replaces the running
+// schedule, unless it was partly saved in the other store and can be finished there.
+fn Agenda.side_for(self, label: Label) -> Side {
+  other = 1 - @active
+  if label.start > @now or @stores[other].has_begun(label) { other } else { @active }
+}
+
+// Returns the indexes of the first few pieces that haven't been saved yet.
+pub fn Agenda.missing(self, label: Label, at_most: Size) -> List<Size> {
+  @stores[@side_for(label)].missing(label, at_most)
+}
+
+// Saves a piece of a wanted schedule, which runs or waits if it's now whole. Returns false if the
+// piece was of no use.
+pub fn Agenda.add(edit self, piece: Piece) -> Bool {
+  if not @wants(piece.label) { return false }
+  side = @side_for(piece.label)
+  is_saved = @stores[side].add(piece)
+  @active = side_to_run(@stores, @active, @now)
+  is_saved
+}
+
+// Saves a whole schedule, which then runs or waits. Returns false unless it's wanted.
+pub fn Agenda.install(edit self, schedule: Schedule) -> Bool {
+  if not @wants(schedule.label) { return false }
+  side = @side_for(schedule.label)
+  is_saved = @stores[side].install(schedule)
+  @active = side_to_run(@stores, @active, @now)
+  is_saved
+}

@@ -1,0 +1,127 @@
+import random
+import ./power_cut
+import ./samples { sample }
+
+fn agenda_with(schedules: [Schedule]) -> Agenda {
+  var agenda = Agenda.open(Saved {}, 0s)
+  for schedule in schedules { expect agenda.install(schedule) }
+  agenda
+}
+
+fn Agenda.numbers(self) -> (Int, Int?) { (@running().label.version, @waiting()?.label.version) }
+
+test "a waiting schedule takes over exactly at its start, with power or without" {
+  var agenda = agenda_with([sample(1, 1), sample(2, 2, start: 1h)])
+  saved = agenda.saved()
+  agenda.advance(1h - 1us)
+  expect agenda.numbers() == (1, 2) and Agenda.open(saved, 1h - 1us).numbers() == (1, 2)
+  agenda.advance(1h)
+  expect agenda.numbers() == (2, none) and Agenda.open(saved, 1h).numbers() == (2, none)
+  expect agenda.saved() == saved
+}
+
+test "a replaced schedule doesn't start, even after a crash, but can be taken once it has" {
+  replaced = sample(2, 1, start: 1h)
+  var agenda = agenda_with([sample(1, 1), replaced, sample(4, 1, start: 3h)])
+  agenda = Agenda.open(agenda.saved(), 2h)
+  expect agenda.numbers() == (1, 4)
+  expect agenda.add(replaced.pieces[0]) and agenda.numbers() == (2, 4)
+}
+
+test "the waiting schedule starts while its replacement is only partly there" {
+  next = sample(3, 2, start: 2h)
+  var agenda = agenda_with([sample(1, 1), sample(2, 2, start: 1h)])
+  expect agenda.add(next.pieces[0])
+  agenda.advance(1h)
+  expect agenda.running() == sample(2, 2, start: 1h)
+  for index in agenda.missing(next.label, 16) { expect agenda.add(next.pieces[index]) }
+  expect agenda.numbers() == (2, 3)
+}
+
+test "a schedule that has started keeps its saved pieces, whichever start comes meanwhile" {
+  next = sample(3, 3, start: each(0s, 30m, 1h))
+  var agenda = agenda_with([sample(1, 1), sample(2, 1, start: each(1h, 5h))])
+  expect agenda.add(next.pieces[1])
+  agenda.advance(1h)
+  if each(false, true) { agenda = Agenda.open(agenda.saved(), 1h) }
+  expect agenda.add(next.pieces[2]) and agenda.missing(next.label, 16) == [0]
+  expect agenda.add(next.pieces[0]) and agenda.numbers() == (3, none)
+}
+
+test "pieces of a schedule for now and of one for later don't overwrite each other" {
+  (urgent, later) = (sample(5, 2), sample(10, 2, start: 1h))
+  var agenda = agenda_with([sample(1, 1), sample(7, 1, start: 1h)])
+  expect agenda.add(urgent.pieces[0]) and agenda.add(later.pieces[0])
+  expect agenda.add(urgent.pieces[1]) and agenda.numbers() == (5, 7)
+  expect agenda.add(later.pieces[1]) and agenda.numbers() == (5, 10)
+}
+
+// A slow model, from the ticket's words.
+data Model { running: Schedule, waiting: Schedule? = none, now: Duration = 0s }
+
+fn Model.pass(edit self, time: Duration) {
+  @now += time
+  if @waiting is some(next) and next.label.start <= @now {
+    self = Model { running: next, now: @now }
+  }
+}
+
+fn Model.after_getting(self, whole: Schedule) -> Model {
+  number = whole.label.version
+  if whole.label.start > @now {
+    to_beat = @waiting?.label.version else @running.label.version
+    return if number > to_beat { Model { ..self, waiting: whole } } else { self }
+  }
+
+  if number <= @running.label.version { return self }
+  stays = @waiting is some(next) and next.label.version > number
+  Model { running: whole, waiting: if stays { @waiting } else { none }, now: @now }
+}
+
+fn Agenda.is_like(self, model: Model) -> Bool {
+  @running() == model.running and @waiting() == model.waiting
+}
+
+type Pick = Int where 0 <= it <= 5
+type Act = add(Pick, Pick) | install(Pick) | wait_an_hour
+data Step { act: Act, power_cut: u8? }
+
+test "whatever is written or torn, a valve has what the model says, and can get the rest" (
+  starts: [Pick; 6],
+  steps: List<Step>,
+) {
+  schedules = List.filled_by(6, at => sample(at + 1, at % 3 + 1, start: starts[at] * 1h))
+  var agenda = agenda_with([]), model = Model { running: Schedule.blank() }
+  for step in steps {
+    (before, was) = (agenda.saved(), copy model)
+    match step.act {
+      :add(pick, at) => {
+        _ = agenda.add(schedules[pick].pieces[at % schedules[pick].pieces.size])
+        if not agenda.is_like(model) { model = model.after_getting(schedules[pick]) }
+      }
+      :install(pick) => {
+        model = model.after_getting(schedules[pick])
+        expect agenda.install(schedules[pick]) == (model != was)
+      }
+      :wait_an_hour => {
+        model.pass(1h)
+        agenda.advance(model.now)
+      }
+    }
+
+    expect agenda.is_like(model) and Agenda.open(agenda.saved(), model.now).is_like(model)
+    if step.power_cut is some(seed) {
+      var rng = random.new(seed)
+      agenda = Agenda.open(power_cut.tear_chips(before, agenda.saved(), edit rng), model.now)
+      if step.act is not :wait_an_hour and not agenda.is_like(model) { model = was }
+      expect agenda.is_like(model)
+    }
+  }
+
+  // Nothing that's left in the flash gets in the way of any schedule that it would take.
+  for whole in schedules {
+    for index in agenda.missing(whole.label, 16) { _ = agenda.add(whole.pieces[index]) }
+    model = model.after_getting(whole)
+    expect agenda.is_like(model)
+  }
+}
