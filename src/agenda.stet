@@ -36,7 +36,8 @@ pub type Agenda { stores: [Store; 2], active: Side, pub readonly now: Duration }
 
 // Starts from whatever the flash holds, even if the power failed in a write or a start has passed.
 pub fn Agenda.open(take saved: Saved, now: Duration) -> Agenda {
-  stores = [Store.open(saved.chips[0]), Store.open(saved.chips[1])]
+  first = Store.open(replace(edit saved.chips[0], Flash {}))
+  stores = [first, Store.open(replace(edit saved.chips[1], Flash {}))]
   side = if stores[0].held.label.start <= now { 0 } else { 1 }
   if stores[side].held.label.start > now { panic("one store has the schedule that was running") }
   active = side_to_run(stores, side, now)
@@ -63,6 +64,13 @@ pub fn Agenda.holding(self) -> Holding {
   Holding { running: @running().label, waiting: @waiting()?.label }
 }
 
+// Returns the running or the waiting schedule, whichever has that label.
+pub fn Agenda.find(self, label: Label) -> read Schedule? {
+  if label == @running().label { return @running() }
+  waiting = try @waiting()
+  if label == waiting.label { waiting } else { none }
+}
+
 // Lets time pass. The waiting schedule runs if its start has come.
 pub fn Agenda.advance(edit self, now: Duration) {
   if now <= @now { return }
@@ -79,6 +87,38 @@ fn Agenda.side_for(self, label: Label) -> Side {
   other = 1 - @active
   if label.start > @now or @stores[other].has_begun(label) { other } else { @active }
 }
+
+// Returns whether that piece of a wanted schedule has been saved.
+pub fn Agenda.has(self, label: Label, index: Int) -> Bool {
+  @stores[@side_for(label)].has(label, index)
+}
+
+pub proof fn a_piece_is_missing(agenda: Agenda, label: Label) {
+  require agenda.wants(label)
+
+  claim any index in 0..label.piece_count { not agenda.has(label, index) }
+
+  store.a_piece_is_missing(agenda.stores[agenda.side_for(label)], label)
+}
+
+// The schedule is wanted, and no wrong piece has been saved under its label.
+pub spec fn Agenda.is_ready_for(self, next: Schedule) -> Bool {
+  @wants(next.label) and @stores[@side_for(next.label)].is_ready_for(next)
+}
+
+// This is `before` with one more piece of `next`, unless that piece made it whole.
+pub spec fn Agenda.has_gained(self, before: Agenda, next: Schedule, piece: Piece) -> Bool {
+  @find(next.label) == next
+    or (@holding() == before.holding()
+      and @is_ready_for(next)
+      and @has(next.label, piece.index)
+      and every index in 0..next.label.piece_count {
+        if before.has(next.label, index) { @has(next.label, index) }
+      })
+}
+
+// Only the time differs.
+pub spec fn Agenda.is_saved_like(self, other: Agenda) -> Bool { identical(@stores, other.stores) }
 
 // Returns the indexes of the first few pieces that haven't been saved yet.
 pub fn Agenda.missing(self, label: Label, at_most: Size) -> List<Size> {

@@ -63,7 +63,7 @@ fn load(
   waterings: [Watering],
 ) {
   outcome = loader.load(edit mesh, id, version, waterings)
-  held = mesh.held_by(id)
+  held = mesh.held_by(id).running
   say(mesh.now, match outcome {
     :loaded =>
       "valve {id} loads schedule {version} ({held.piece_count.with_noun("piece", "pieces")})"

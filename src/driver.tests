@@ -84,7 +84,7 @@ test "in one run, a number stands for one schedule at every valve" (seed: Int, a
   for command in parsed.commands {
     obey(edit mesh, edit loader, command)
     for id in 1..=4 {
-      held = mesh.held_by(id)
+      held = mesh.held_by(id).running
       expect first_seen.get_or_insert(held.version, held) == held
     }
   }

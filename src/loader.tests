@@ -10,5 +10,5 @@ test "a load under a used number restarts a valve that has crashed, as other ref
   expect mesh.is_open(2) is none
 
   expect loader.load(edit mesh, 2, 5, []) == :number_used(1)
-  expect mesh.is_open(2) == false and mesh.held_by(2).version == 0
+  expect mesh.is_open(2) == false and mesh.held_by(2).running.version == 0
 }

@@ -1,12 +1,11 @@
 // Runs a farm's valves on the simulated radio, one event at a time. The seed decides everything.
 import random { Rng }
+import ./agenda { Agenda, Holding, Saved }
 import ./farm { Farm }
-import ./flash { Flash }
 import ./power_cut
 import ./radio { Percent, Radio }
 import ./referee { Breach, Referee }
-import ./schedule { Label, Schedule, ValveId, Version, Watering }
-import ./store { Store }
+import ./schedule { Schedule, ValveId, Version, Watering }
 import ./valve { Message, Valve }
 
 // How valves crash by themselves. Both times are averages.
@@ -19,10 +18,10 @@ pub data Crashes {
 pub type Period = Duration where it >= 1ms
 
 // A valve that has crashed restarts by itself, and one that's off stays off.
-type State = up(Valve) | crashed(Flash) | off(Flash)
+type State = up(Valve) | crashed(Saved) | off(Saved)
 
 // An event is queued again whenever its time moves, so only those at the times here count.
-type Node { state: State, held: Label, wake_at: Duration? = none, flip_at: Duration? = none }
+type Node { state: State, held: Holding, wake_at: Duration? = none, flip_at: Duration? = none }
 
 // A flip crashes a valve that's up, and restarts one that has crashed.
 type Happening = arrival(ValveId, Frozen<Message>) | wake | flip
@@ -56,15 +55,15 @@ pub type Mesh {
 pub fn Mesh.new(take farm: Farm, seed: Int) -> Mesh {
   claim if Referee.see_running failed _ { fails Breach }
 
-  blank = Schedule.blank().label
-  nodes = List.filled_by(farm.size(), _ => Node { state: :off(Flash {}), held: blank })
+  blank = Holding { running: Schedule.blank().label }
+  nodes = List.filled_by(farm.size(), _ => Node { state: :off(Saved {}), held: blank })
   var mesh = Mesh { farm, nodes, rng: random.new(seed) }
   for id in 1..=mesh.farm.size() { mesh.switch_on(id) }
   mesh
 }
 
-// Returns the label of the schedule that the valve waters by, or will when it has power again.
-pub fn Mesh.held_by(self, id: ValveId) -> Label { @nodes[id - 1].held }
+// Returns the valve's schedules. One without power has those that it would restart with now.
+pub fn Mesh.held_by(self, id: ValveId) -> Holding { @nodes[id - 1].held.at(@now) }
 
 // Returns none if the valve has no power. The simulation starts at midnight.
 pub fn Mesh.is_open(self, id: ValveId) -> Bool? {
@@ -77,7 +76,7 @@ pub fn Mesh.is_open(self, id: ValveId) -> Bool? {
 pub fn Mesh.offer(edit self, id: ValveId, version: Version) -> LoadOutcome? {
   if @nodes[id - 1].state is :crashed(_) { @switch_on(id) }
   :up(valve) = @nodes[id - 1].state else return :switched_off
-  if valve.would_load(version) { none } else { :not_newer }
+  if valve.would_load(@now, version, 0s) { none } else { :not_newer }
 }
 
 // The write isn't torn, since the cable is in. This takes any waterings under any number, as real
@@ -101,7 +100,7 @@ pub fn Mesh.set_crashes(edit self, crashes: Crashes) {
 }
 
 pub fn Mesh.switch_off(edit self, id: ValveId) {
-  @nodes[id - 1].state = :off(@nodes[id - 1].flash())
+  @nodes[id - 1].state = :off(@nodes[id - 1].saved())
   @plan_flip(id)
 }
 
@@ -109,8 +108,8 @@ pub fn Mesh.switch_off(edit self, id: ValveId) {
 pub fn Mesh.switch_on(edit self, id: ValveId) {
   edit node = @nodes[id - 1]
   if node.state is :up(_) { return }
-  valve = Valve.boot(id, node.flash(), @now, random.new(@rng.next()))
-  @referee.see_running(id, valve.store.held)
+  valve = Valve.boot(id, node.saved(), @now, random.new(@rng.next()))
+  @referee.see_running(id, valve.agenda.running())
   node.state = :up(valve)
   node.wake_at = none
   @plan_flip(id)
@@ -157,12 +156,12 @@ pub fn Mesh.settle(edit self, limit: Duration) -> Bool {
 // through a valve that has crashed, since that will be back, but not through one that's off.
 pub fn Mesh.behind(self) -> List<ValveId> {
   @farm.islands(id => @nodes[id - 1].state is not :off(_)).flat_map(island => {
-    var newest = @held_by(island[0])
+    var newest = @held_by(island[0]).running
     for id in island {
-      if @held_by(id).is_newer_than(newest) { newest = @held_by(id) }
+      if @held_by(id).running.is_newer_than(newest) { newest = @held_by(id).running }
     }
 
-    island.filter(id => @held_by(id) != newest)
+    island.filter(id => @held_by(id).running != newest)
   })
 }
 
@@ -176,37 +175,37 @@ fn Mesh.queue(edit self, at: Duration, valve: ValveId, take happening: Happening
 fn Mesh.deliver(edit self, id: ValveId, from: ValveId, message: Message) {
   :up(valve) = edit @nodes[id - 1].state else return
   is_power_failing = message is :piece(_) and radio.happens(@crashes.tears, edit @rng)
-  flash_before: Flash? = if is_power_failing { valve.store.flash } else { none }
+  saved_before: Saved? = if is_power_failing { valve.agenda.saved() } else { none }
   valve.receive(@now, from, message)
-  if flash_before is some(before) and before != valve.store.flash {
+  if saved_before is some(before) and before != valve.agenda.saved() {
     @counts.tears += 1
-    torn = power_cut.tear(before, valve.store.flash, edit @rng)
+    torn = power_cut.tear_chips(before, valve.agenda.saved(), edit @rng)
 
     // The piece may have been the last one, and saved just in time.
-    @nodes[id - 1].held = Store.open(torn).held.label
+    @nodes[id - 1].held = Agenda.open(torn, @now).holding()
     @crash(id, torn)
   } else {
     @follow_up(id)
   }
 }
 
-fn Node.flash(self) -> Flash {
+fn Node.saved(self) -> Saved {
   match @state {
-    :up(valve) => valve.store.flash
-    :crashed(flash) | :off(flash) => flash
+    :up(valve) => valve.agenda.saved()
+    :crashed(saved) | :off(saved) => saved
   }
 }
 
-fn Mesh.crash(edit self, id: ValveId, take flash: Flash) {
+fn Mesh.crash(edit self, id: ValveId, take saved: Saved) {
   @counts.crashes += 1
-  @nodes[id - 1].state = :crashed(flash)
+  @nodes[id - 1].state = :crashed(saved)
   @plan_flip(id)
 }
 
 fn Mesh.flip(edit self, id: ValveId) {
   node = @nodes[id - 1]
   if node.flip_at != @now { return }
-  if node.state is :up(_) { @crash(id, node.flash()) } else { @switch_on(id) }
+  if node.state is :up(_) { @crash(id, node.saved()) } else { @switch_on(id) }
 }
 
 // Returns how long a valve stays in that state before it flips, or none if it never does.
@@ -252,9 +251,9 @@ fn Mesh.broadcast(edit self, from: ValveId, message: Frozen<Message>) {
 fn Mesh.follow_up(edit self, id: ValveId) {
   edit node = @nodes[id - 1]
   :up(valve) = node.state else panic("only a valve that's up does anything")
-  if valve.label() != node.held {
-    @referee.see_running(id, valve.store.held)
-    node.held = valve.label()
+  if valve.holding() != node.held {
+    @referee.see_running(id, valve.agenda.running())
+    node.held = valve.holding()
   }
 
   due_at = valve.due_at()

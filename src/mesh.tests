@@ -1,5 +1,5 @@
 import ./samples { sample }
-import ./store { Store }
+import ./schedule { Label }
 
 const stormy = Radio { loss: 40, repeats: 20, max_delay: 3s }
 
@@ -7,10 +7,10 @@ fn Mesh.load_sample(edit self, id: ValveId, version: Version, pieces: Int, flavo
   expect @load(id, version, sample(version, pieces, flavor).waterings()) == :loaded
 }
 
-fn Mesh.versions(self) -> List<Version> { @nodes.map(node => node.held.version) }
+fn Mesh.versions(self) -> List<Version> { @nodes.map(node => node.held.running.version) }
 
 fn Mesh.all_hold(self, schedule: Schedule) -> Bool {
-  @nodes.all(node => node.state is :up(valve) and valve.store.held == schedule)
+  @nodes.all(node => node.state is :up(valve) and valve.agenda.running() == schedule)
 }
 
 // Gives the timers an hour to lengthen, and then counts what's said in ten longest rounds.
@@ -113,7 +113,8 @@ test "a tear can leave the last piece saved, lost or garbled, and only a saved o
     mesh.deliver(2, 1, :piece(next.pieces[0]))
     expect mesh.nodes[1].state is :crashed(_) and mesh.counts.tears == 1
 
-    pieces = mesh.nodes[1].flash().banks.flat_map(bank => bank.pages.map((_, page) => page.piece))
+    pieces =
+      mesh.nodes[1].saved().chips[0].banks.flat_map(bank => bank.pages.map((_, page) => page.piece))
     is_saved = pieces.has(next.pieces[0])
     if is_saved { saved += 1 } else if pieces == previous.pieces { lost += 1 } else { garbled += 1 }
     mesh.run(1m)
@@ -131,7 +132,9 @@ test "a farm isn't settled while its only holder is down from saving the last pi
     mesh.switch_off(1)
     mesh.set_crashes(Crashes { tears: 100 })
     mesh.deliver(2, 1, :piece(sample(1, 1).pieces[0]))
-    if not mesh.nodes[1].flash().banks.any(bank => bank.schedule() == sample(1, 1)) { continue }
+    if not mesh.nodes[1].saved().chips[0].banks.any(bank => bank.schedule() == sample(1, 1)) {
+      continue
+    }
 
     saved += 1
     expect mesh.behind() == [3]
@@ -178,7 +181,7 @@ test "a new average takes effect at once, and only for the valves that are waiti
   next = Crashes { uptime: each(100h, 1ms), downtime: each(100h, 1ms), tears: each(0, 50) }
   var mesh = Mesh.new(Farm.new(2, 1), 1)
   mesh.set_crashes(was)
-  mesh.crash(2, Flash {})
+  mesh.crash(2, Saved {})
   planned = mesh.nodes.map(node => node.flip_at)
 
   mesh.set_crashes(next)
@@ -206,7 +209,11 @@ test "a message that saves nothing tears nothing" {
   var mesh = Mesh.new(Farm.new(2, 1), 1)
   mesh.load_sample(2, 1, 1)
   mesh.set_crashes(Crashes { tears: 100 })
-  mesh.deliver(2, 1, each(Message.piece(sample(1, 1).pieces[0]), :announce(sample(2, 1).label)))
+  mesh.deliver(
+    2,
+    1,
+    each(Message.piece(sample(1, 1).pieces[0]), :announce(Holding { running: sample(2, 1).label })),
+  )
   expect mesh.counts.crashes == 0
 }
 
@@ -250,7 +257,7 @@ test "a valve waters at its time of day, on every day, but not while it has no p
   mesh.run(1ms)
   expect mesh.is_open(2) == true and mesh.is_open(1) == false
 
-  mesh.crash(2, mesh.nodes[1].flash())
+  mesh.crash(2, mesh.nodes[1].saved())
   expect mesh.is_open(2) is none
   mesh.run(30m - 1ms)
   expect mesh.is_open(2) == true
@@ -261,18 +268,18 @@ test "a valve waters at its time of day, on every day, but not while it has no p
 test "a load restarts a valve that has crashed, even if it's refused, and is never torn" {
   var mesh = Mesh.new(Farm.new(1, 1), 1)
   mesh.set_crashes(Crashes { tears: 100 })
-  mesh.crash(1, mesh.nodes[0].flash())
+  mesh.crash(1, mesh.nodes[0].saved())
   mesh.load_sample(1, 2, 3)
   expect mesh.all_hold(sample(2, 3))
 
-  mesh.crash(1, mesh.nodes[0].flash())
+  mesh.crash(1, mesh.nodes[0].saved())
   expect mesh.load(1, 1, []) == :not_newer and mesh.all_hold(sample(2, 3))
 }
 
 test "a path leads through a valve that has crashed, and not through one that's off" {
   var mesh = Mesh.new(Farm.new(3, 1), 1)
   mesh.load_sample(1, 1, 1)
-  mesh.crash(2, mesh.nodes[1].flash())
+  mesh.crash(2, mesh.nodes[1].saved())
   expect mesh.behind() == [2, 3]
 
   // It was due to restart, and now stays off.
@@ -305,7 +312,7 @@ test "the referee also sees a schedule that a valve saved just as its power fail
     var mesh = Mesh.new(Farm.new(2, 1), seed)
     mesh.set_crashes(Crashes { tears: 100 })
     mesh.deliver(2, 1, :piece(sample(2, 1).pieces[0]))
-    if mesh.held_by(2).version == 0 { continue }
+    if mesh.held_by(2).running.version == 0 { continue }
 
     expect mesh.switch_on(2) fails :never_loaded(2, 2)
     objections += 1
@@ -321,7 +328,7 @@ test "the referee stops a run in which a valve restarts without the schedule tha
 
   // Valve 1 had it from the farmer, and valve 2 by radio.
   id = each(1, 2)
-  mesh.crash(id, Flash {})
+  mesh.crash(id, Saved {})
   expect mesh.run(1m) fails :went_back(id, 1, 0)
 }
 
@@ -366,14 +373,16 @@ test "whatever happens, the newest schedule ends up everywhere and the farm goes
   for id in 1..=6 { mesh.switch_on(id) }
   for id in 1..6 { mesh.farm.link(id, id + 1) }
   expect mesh.settle(6h)
-  expect mesh.nodes.all(node => node.held == mesh.held_by(1) and node.held.version == newest)
+  expect mesh.nodes.all(
+    node => node.held == mesh.held_by(1) and node.held.running.version == newest
+  )
 
   mesh.set_crashes(Crashes {})
   expect mesh.idle_chatter() <= 6 * 11
 }
 
 fn Mesh.labels_in_flash(self) -> List<Label> {
-  @nodes.map(node => Store.open(node.flash()).held.label)
+  @nodes.map(node => Agenda.open(node.saved(), @now).holding().running)
 }
 
 // A slow model of `behind`, which reads the flash and passes each label on a hop at a time.
@@ -404,7 +413,7 @@ test "what's reported of each valve, with power or without, is what its flash ho
   for step in steps {
     _ = mesh.carry_out(step.act)
     for _ in 0..5 {
-      expect List.filled_by(6, at => mesh.held_by(at + 1)) == mesh.labels_in_flash()
+      expect List.filled_by(6, at => mesh.held_by(at + 1).running) == mesh.labels_in_flash()
       expect mesh.behind().sorted() == mesh.behind_by_flash()
       mesh.run(step.pause() / 5)
     }

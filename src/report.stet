@@ -46,7 +46,7 @@ pub fn map(mesh: Mesh) -> List<Text> {
 }
 
 fn cell(mesh: Mesh, id: ValveId) -> Text {
-  version = mesh.held_by(id).version
+  version = mesh.held_by(id).running.version
   is_open = mesh.is_open(id) else return "({version})"
   if is_open { " {version}*" } else { " {version} " }
 }

@@ -3,9 +3,8 @@
 part valve_proofs
 
 import random { Rng }
-import ./flash { Flash }
-import ./schedule { Label, MinuteOfDay, Piece, Schedule, ValveId, Version }
-import ./store { Store }
+import ./agenda { Agenda, Holding, Saved }
+import ./schedule { Label, MinuteOfDay, Piece, Schedule, Start, ValveId, Version }
 import ./trickle { Timer }
 
 const pieces_per_request = 16
@@ -20,55 +19,67 @@ const max_ask_wait_ms = 750
 // last holder has died causes no endless chatter, and doesn't block an older one that can be had.
 const max_unanswered = 20
 
-// Only a valve that runs a schedule announces it or sends its pieces.
-pub type Message = announce(Label) | request(Request) | piece(Piece)
+// Only a valve that has all of a schedule, running or waiting, announces it or sends its pieces.
+pub type Message = announce(Holding) | request(Request) | piece(Piece)
 
 // Every neighbor in range hears a request, and only `to` answers it.
 pub data Request { to: ValveId, label: Label, indexes: List<Size> }
 
-pub fn Message.label(self) -> Label {
+// Returns whether it gives no sign that its sender has other schedules than these. An announcement
+// that was on its way at a start still agrees.
+pub fn Message.agrees_with(self, own: Holding, now: Duration) -> Bool {
   match self {
-    :announce(label) => label
-    :request(request) => request.label
-    :piece(piece) => piece.label
+    :announce(holding) => holding.at(now) == own
+    :request(request) => own.has(request.label)
+    :piece(piece) => own.has(piece.label)
   }
 }
 
-// The newer schedule that a valve is asking for, and the neighbor that was last heard to hold it.
+// The schedule that a valve is asking for, and the neighbor that was last heard to hold it.
 data Fetch { label: Label, holder: ValveId, ask_at: Duration, unanswered: Size = 0 }
 
 pub type Valve {
   pub readonly id: ValveId,
-  pub readonly store: Store,
+  pub readonly agenda: Agenda,
   timer: Timer,
   rng: Rng,
   fetch: Fetch? = none,
-  owed: List<Size> = [],  // Neighbors have asked for these pieces of the running schedule.
+  owed: List<(Label, Size)> = [],  // Neighbors have asked for these pieces of its schedules.
   send_at: Duration = 0s,
 }
   // Whatever it hears, a valve never goes back to an older schedule.
-  claim every method { not (old @store.held.label).is_newer_than(@store.held.label) }
+  claim every method {
+    not (old @agenda.holding()).running.is_newer_than(@agenda.holding().running)
+  }
 
 // The flash is all that a valve has left after a crash.
-pub fn Valve.boot(id: ValveId, take flash: Flash, now: Duration, take rng: Rng) -> Valve {
-  claim result.store.held == Store.open(old flash).held
+pub fn Valve.boot(id: ValveId, take saved: Saved, now: Duration, take rng: Rng) -> Valve {
+  claim identical(result.agenda, Agenda.open(old saved, now))
   claim result.timer.has_begun_by(now)
   claim every ally: ValveId { result.timer.will_speak_by(now + 1s, ally) }
 
   timer = Timer.start(now, edit rng)
-  Valve { id, store: Store.open(flash), timer, rng }
+  Valve { id, agenda: Agenda.open(saved, now), timer, rng }
 }
 
-pub fn Valve.label(self) -> Label { @store.held.label }
+pub fn Valve.holding(self) -> Holding { @agenda.holding() }
 
-pub fn Valve.is_open(self, minute: MinuteOfDay) -> Bool { @store.held.opens(@id, minute) }
+pub fn Valve.is_open(self, minute: MinuteOfDay) -> Bool { @agenda.running().opens(@id, minute) }
 
-pub fn Valve.would_load(self, version: Version) -> Bool { version > @label().version }
+pub fn Valve.would_load(self, now: Duration, version: Version, start: Start) -> Bool {
+  version > @holding().rival(start, now).version
+}
 
-// Takes a schedule from the farmer. Returns false unless its number is above the running one's.
+// Takes a schedule from the farmer. Returns false unless its number is above the one to beat.
 pub fn Valve.load(edit self, now: Duration, schedule: Schedule) -> Bool {
-  claim result == (schedule.label.version > old @label().version)
-  claim if result { @store.held == schedule } else { identical(@store, old @store) }
+  claim result
+    == (schedule.label.version > (old @holding()).rival(schedule.label.start, @agenda.now).version)
+  claim if result {
+    @agenda.find(schedule.label) == schedule
+  } else {
+    @agenda.is_saved_like(old @agenda)
+  }
+
   claim if old @timer.has_begun_by(now) { @timer.has_begun_by(now) }
 
   // However quiet the farm has been, the news doesn't wait for the end of a long round.
@@ -76,7 +87,12 @@ pub fn Valve.load(edit self, now: Duration, schedule: Schedule) -> Bool {
     if result { @timer.will_speak_by(now + 1s, ally) }
   }
 
-  if not @would_load(schedule.label.version) or not @store.install(schedule) { return false }
+  @advance(now)
+  label = schedule.label
+  if not @would_load(@agenda.now, label.version, label.start) or not @agenda.install(schedule) {
+    return false
+  }
+
   @begin_new_schedule(now)
   true
 }
@@ -84,41 +100,50 @@ pub fn Valve.load(edit self, now: Duration, schedule: Schedule) -> Bool {
 pub fn Valve.receive(edit self, now: Duration, from: ValveId, message: Message) {
   // Each piece of a newer schedule is kept, until the last one makes it switch.
   claim every next: Schedule {
-    if old @is_ready_for(next) and leaves_room_for(message, next, old @label()) {
-      (@store.held == next or @is_ready_for(next))
+    if old @is_ready_for(next)
+        and leaves_room_for(message, next, old @holding(), now)
+        and old @is_steady_until(next, now) {
+      (@agenda.find(next.label) == next or @is_ready_for(next))
         and if message is :piece(piece) and next.has(piece) {
-          @store.has_gained(old @store, next, piece)
+          @agenda.has_gained(old @agenda, next, piece)
         } else {
-          identical(@store, old @store)
+          @agenda.is_saved_like(old @agenda)
         }
     }
   }
 
   claim if old @timer.has_begun_by(now) { @timer.has_begun_by(now) }
 
-  // A different version or a switch sets a deadline to speak, and only agreement can put it off.
+  // A different version or a new schedule sets a deadline to speak, and only agreement can put it
+  // off.
   claim every ally: ValveId {
-    if message.label() != old @label() and old @timer.has_begun_by(now) {
+    if not message.agrees_with((old @holding()).at(now), @agenda.now)
+        and old @timer.has_begun_by(now) {
       @timer.will_speak_by(now + 2s, ally)
     }
   }
 
   claim every ally: ValveId {
-    if @label() != old @label() { @timer.will_speak_by(now + 1s, ally) }
+    if @holding() != (old @holding()).at(now) { @timer.will_speak_by(now + 1s, ally) }
   }
 
   claim every deadline: Duration, ally: ValveId {
     if old @timer.will_speak_by(deadline, ally)
-        and @label() == old @label()
-        and (message != :announce(@label()) or from == ally) {
+        and @holding() == (old @holding()).at(now)
+        and (not @is_echo(message) or from == ally) {
       @timer.will_speak_by(deadline, ally)
     }
   }
 
-  if message.label() != @label() { @timer.hear_different(now, edit @rng) }
+  @advance(now)
+  agrees = message.agrees_with(@holding(), @agenda.now)
+  if not agrees { @timer.hear_different(now, edit @rng) }
   match message {
-    :announce(label) if label == @label() => @timer.hear_same(from)
-    :announce(label) => @hear_holder(now, from, label)
+    :announce(_) if agrees => @timer.hear_same(from)
+    :announce(holding) => {
+      @hear_holder(now, from, holding.running)
+      if holding.waiting is some(label) { @hear_holder(now, from, label) }
+    }
     :request(request) => @hear_request(now, request)
     :piece(piece) => {
       @hear_holder(now, from, piece.label)
@@ -127,9 +152,22 @@ pub fn Valve.receive(edit self, now: Duration, from: ValveId, message: Message) 
   }
 }
 
+// A start is no news, since every neighbor that agreed has the same one. So the timer goes on.
+fn Valve.advance(edit self, now: Duration) {
+  was = @holding()
+  @agenda.advance(now)
+  if @holding() != was { @drop_stale_work() }
+}
+
+// A schedule whose start has come is fetched first, so that a long one for next week doesn't hold
+// up an urgent one. Otherwise the newer one is.
+fn goes_before(a: Label, b: Label, now: Duration) -> Bool {
+  if (a.start <= now) == (b.start <= now) { a.is_newer_than(b) } else { a.start <= now }
+}
+
 fn Valve.hear_holder(edit self, now: Duration, holder: ValveId, label: Label) {
-  // Any word from a holder of the newest schedule that it knows of renews the valve's patience.
-  claim if @store.wants(label) and not (old self).is_fetching_newer_than(label) {
+  // Any word from a holder of the schedule that goes first renews the valve's patience.
+  claim if @agenda.wants(label) and not (old self).is_fetching_before(label) {
     @fetch is some(fetch)
       and fetch.label == label
       and fetch.holder == holder
@@ -138,8 +176,8 @@ fn Valve.hear_holder(edit self, now: Duration, holder: ValveId, label: Label) {
     @fetch == old @fetch
   }
 
-  if not @store.wants(label) { return }
-  if edit @fetch is some(fetch) and not label.is_newer_than(fetch.label) {
+  if not @agenda.wants(label) { return }
+  if edit @fetch is some(fetch) and not goes_before(label, fetch.label, @agenda.now) {
     if label == fetch.label { fetch = Fetch { ..fetch, holder, unanswered: 0 } }
     return
   }
@@ -148,32 +186,43 @@ fn Valve.hear_holder(edit self, now: Duration, holder: ValveId, label: Label) {
 }
 
 fn Valve.hear_piece(edit self, now: Duration, piece: Piece) {
-  claim if @label() == old @label() { identical(@timer, old @timer) } else { @timer.is_new(now) }
+  claim if @holding() == old @holding() {
+    identical(@timer, old @timer)
+  } else {
+    @timer.is_new(now)
+  }
 
   edit fetch = @fetch else return
-  if piece.label != fetch.label or not @store.add(piece) { return }
+  if piece.label != fetch.label or not @agenda.add(piece) { return }
   fetch.ask_at = now + ask_wait(edit @rng)
-  if @label() == piece.label { @begin_new_schedule(now) }
+  if @holding().has(piece.label) { @begin_new_schedule(now) }
 }
 
 fn Valve.hear_request(edit self, now: Duration, request: Request) {
   // It owes each piece that it's asked for, and still owes the earlier ones.
   claim (old @owed).is_prefix_of(@owed)
-  claim if request.to == @id and request.label == @label() {
-    every index in request.indexes { index >= request.label.piece_count or @owed.has(index) }
+  claim if request.to == @id and @holding().has(request.label) {
+    every index in request.indexes {
+      index >= request.label.piece_count or @owed.has((request.label, index))
+    }
   }
 
-  if request.to != @id or request.label != @label() { return }
+  if request.to != @id or not @holding().has(request.label) { return }
   if @owed.is_empty() { @send_at = now + gap_between_pieces }
   for index in request.indexes {
-    if index < request.label.piece_count { @owed.push_unique(index) }
+    if index < request.label.piece_count { @owed.push_unique((request.label, index)) }
   }
 }
 
 fn Valve.begin_new_schedule(edit self, now: Duration) {
   @timer = Timer.start(now, edit @rng)
-  @owed.clear()
-  if @fetch is some(fetch) and not @store.wants(fetch.label) { @fetch = none }
+  @drop_stale_work()
+}
+
+fn Valve.drop_stale_work(edit self) {
+  holding = @holding()
+  @owed.retain(((label, _)) => holding.has(label))
+  if @fetch is some(fetch) and not @agenda.wants(fetch.label) { @fetch = none }
 }
 
 fn ask_wait(edit rng: Rng) -> Duration { rng.between(min_ask_wait_ms, max_ask_wait_ms) * 1ms }
@@ -183,22 +232,23 @@ pub fn Valve.due_at(self) -> Duration {
   var at = @timer.due_at()
   if @fetch is some(fetch) { at = min(at, fetch.ask_at) }
   if not @owed.is_empty() { at = min(at, @send_at) }
+  if @agenda.waiting() is some(next) { at = min(at, next.label.start) }
   at
 }
 
 // Returns the messages to broadcast now.
 pub fn Valve.wake(edit self, now: Duration) -> List<Message> {
-  // It announces and sends only the schedule that it runs, so its pieces are true ones.
+  // It announces and sends only the schedules that it has whole, so its pieces are true ones.
   claim every message in result {
     match message {
-      :announce(label) => label == @label()
-      :piece(piece) => @store.held.has(piece)
+      :announce(holding) => holding == @holding()
+      :piece(piece) => @agenda.find(piece.label) is some(whole) and whole.has(piece)
       :request(request) =>
         (old @fetch) is some(fetch) and request.label == fetch.label and request.to == fetch.holder
     }
   }
 
-  claim identical(@store, old @store)
+  claim @agenda.is_saved_like(old @agenda)
   claim if @fetch is some(fetch) { (old @fetch) is some(was) and fetch.label == was.label }
   claim if old @timer.has_begun_by(now) { @timer.has_begun_by(now) }
 
@@ -206,12 +256,13 @@ pub fn Valve.wake(edit self, now: Duration) -> List<Message> {
   claim if now == old @due_at() and now <= trickle.end_of_time { @due_at() > now }
   claim every deadline: Duration, ally: ValveId {
     if old @timer.will_speak_by(deadline, ally) and now <= old @due_at() {
-      result.has(:announce(@label())) or @timer.will_speak_by(deadline, ally)
+      result.has(:announce(@holding())) or @timer.will_speak_by(deadline, ally)
     }
   }
 
+  @advance(now)
   var messages = List<Message>()
-  if @timer.wake(now, edit @rng) { messages.push(:announce(@label())) }
+  if @timer.wake(now, edit @rng) { messages.push(:announce(@holding())) }
   if @next_request(now) is some(request) { messages.push(:request(request)) }
   if @next_piece(now) is some(piece) { messages.push(:piece(piece)) }
   messages
@@ -227,18 +278,22 @@ fn Valve.next_request(edit self, now: Duration) -> Request? {
 
   fetch.unanswered += 1
   fetch.ask_at = now + ask_wait(edit @rng)
-  indexes = @store.missing(fetch.label, pieces_per_request)
+  indexes = @agenda.missing(fetch.label, pieces_per_request)
   Request { to: fetch.holder, label: fetch.label, indexes }
 }
 
 fn Valve.next_piece(edit self, now: Duration) -> Piece? {
   claim if not (old @owed).is_empty() and now >= old @send_at {
-    result == @store.held.pieces[(old @owed)[0]] and @owed == (old @owed)[1..]
+    @agenda.find((old @owed)[0].0) is some(whole)
+      and result == whole.pieces[(old @owed)[0].1]
+      and @owed == (old @owed)[1..]
   } else {
     result is none and @owed == old @owed
   }
 
   if @owed.is_empty() or now < @send_at { return none }
   @send_at = now + gap_between_pieces
-  @store.held.pieces[@owed.remove(0)]
+  (label, index) = @owed.remove(0)
+  whole = @agenda.find(label) else panic("a valve only owes pieces of the schedules that it has")
+  whole.pieces[index]
 }

@@ -2,9 +2,13 @@ import random
 import ./samples { sample }
 
 fn valve_running(schedule: Schedule) -> Valve {
-  var valve = Valve.boot(1, Flash {}, 0s, random.new(1))
+  var valve = Valve.boot(1, Saved {}, 0s, random.new(1))
   expect valve.load(0s, schedule)
   valve
+}
+
+fn announcing(running: Schedule, waiting: Schedule? = none) -> Message {
+  :announce(Holding { running: running.label, waiting: waiting?.label })
 }
 
 // Wakes the valve whenever it's due, and returns all that it says.
@@ -30,20 +34,20 @@ test "a valve that has gone quiet speaks within a second of hearing any other ve
     2h,
     7,
     each(
-      Message.announce(other.label),
+      announcing(other),
       :piece(other.pieces[0]),
       :request(Request { to: 9, label: other.label, indexes: [0] }),
     ),
   )
 
-  expect valve.run_until(2h + 1s).has(:announce(sample(2, 1).label))
+  expect valve.run_until(2h + 1s).has(announcing(sample(2, 1)))
 }
 
 test "a valve that has gone quiet announces a load within a second" {
   var valve = valve_running(sample(1, 1))
   _ = valve.run_until(2h)
   expect valve.load(2h, sample(2, 1))
-  expect valve.run_until(2h + 1s) == [:announce(sample(2, 1).label)]
+  expect valve.run_until(2h + 1s) == [announcing(sample(2, 1))]
 }
 
 // A real valve meets the conditions of this proof too.
@@ -51,13 +55,13 @@ test "neighbors that agreed earlier, and one that keeps agreeing, can't hush new
   var valve = valve_running(sample(2, 1))
   now = each(100ms, 999ms, 2h)
   _ = valve.run_until(now)
-  for neighbor in [7, 8] { valve.receive(now, neighbor, :announce(valve.label())) }
+  for neighbor in [7, 8] { valve.receive(now, neighbor, :announce(valve.holding())) }
 
-  news = Heard { at: now, from: 9, message: :announce(each(sample(1, 1), sample(3, 1)).label) }
+  news = Heard { at: now, from: 9, message: announcing(each(sample(1, 1), sample(3, 1))) }
   echoes = List.filled_by(20, tenths => Heard {
     at: now + tenths * 100ms,
     from: 7,
-    message: :announce(valve.label()),
+    message: :announce(valve.holding()),
   })
 
   expect speaks_up_quickly(valve, news, echoes, ally: 7)
@@ -65,14 +69,14 @@ test "neighbors that agreed earlier, and one that keeps agreeing, can't hush new
 
 test "two neighbors that say the same thing keep a valve quiet" {
   var valve = valve_running(sample(2, 1))
-  for neighbor in [7, 8] { valve.receive(0s, neighbor, :announce(valve.label())) }
+  for neighbor in [7, 8] { valve.receive(0s, neighbor, :announce(valve.holding())) }
   expect valve.run_until(1s) == []
 }
 
 // A real valve meets the conditions of this proof too.
 test "a valve that two neighbors have spoken for lets its turn pass" {
   valve = valve_running(sample(2, 1))
-  heard = Heard { at: 0s, from: 7, message: :announce(valve.label()) }
+  heard = Heard { at: 0s, from: 7, message: :announce(valve.holding()) }
   expect keeps_quiet_for_two(valve, heard, Heard { ..heard, from: 8 }, woken_at: 999ms)
 }
 
@@ -80,7 +84,7 @@ test "a valve that two neighbors have spoken for lets its turn pass" {
 test "a valve that hears only its own version lengthens its rounds" {
   valve = valve_running(sample(2, 1))
   events = List.filled_by(3000, second => if second % 7 == 0 {
-    Event.hear(second * 1s, 7, :announce(valve.label()))
+    Event.hear(second * 1s, 7, :announce(valve.holding()))
   } else {
     :wake(second * 1s)
   })
@@ -91,7 +95,7 @@ test "a valve that hears only its own version lengthens its rounds" {
 test "a valve asks the holder that it heard last, for just what it lacks" {
   next = sample(2, 20)
   var valve = valve_running(sample(1, 1))
-  valve.receive(0s, 7, :announce(next.label))
+  valve.receive(0s, 7, announcing(next))
   valve.receive(0s, 8, :piece(next.pieces[1]))
   indexes: List<Size> = [0, 2, 3, 4, 5, 6, 7, 8, 9, 10, 11, 12, 13, 14, 15, 16]
   expect requests_in(valve.run_until(750ms)).first()
@@ -105,7 +109,7 @@ test "it waters by the old schedule until the last piece, and then tells its nei
   expect valve.is_open(100) and not valve.is_open(200)
   valve.receive(0s, 7, :piece(next.pieces[1]))
   expect valve.is_open(200) and not valve.is_open(100)
-  expect valve.run_until(1s) == [:announce(next.label)]
+  expect valve.run_until(1s) == [announcing(next)]
 }
 
 test "a valve switches on hearing each piece once, in any order, whatever it ran before" {
@@ -113,11 +117,11 @@ test "a valve switches on hearing each piece once, in any order, whatever it ran
   expect valve.load(0s, sample(2, each(1, 3)))
   next = sample(3, 3)
   for index in each([0, 1, 2], [0, 2, 1], [1, 0, 2], [1, 2, 0], [2, 0, 1], [2, 1, 0]) {
-    expect valve.label().version == 2
+    expect valve.holding().running.version == 2
     valve.receive(0s, 7, :piece(next.pieces[index]))
   }
 
-  expect valve.store.held.label == next.label
+  expect valve.agenda.running().label == next.label
 }
 
 // A real valve meets the conditions of this proof, so it isn't about nothing.
@@ -128,7 +132,7 @@ test "between the pieces, a valve may hear other things and even give up asking"
     next,
     [
       :hear(0s, 7, :piece(next.pieces[1])),
-      :hear(0s, 8, :announce(sample(3, 1).label)),
+      :hear(0s, 8, announcing(sample(3, 1))),
       :hear(0s, 9, :piece(sample(1, 2).pieces[1])),
     ]
       + List.filled_by(30, second => Event.wake(second * 1s))
@@ -142,18 +146,21 @@ test "crashes between the pieces don't make a valve need any of them twice" (
   seed: u32,
   lengths: [Length; 4],
 ) {
-  var valve = Valve.boot(1, Flash {}, 0s, random.new(1)), rng = random.new(seed)
+  var valve = Valve.boot(1, Saved {}, 0s, random.new(1)), rng = random.new(seed)
   for at, length in lengths {
     next = sample(at + 1, length)
     var pieces = copy next.pieces
     rng.shuffle(edit pieces)
     for piece in pieces {
-      if rng.below(3) == 0 { valve = Valve.boot(1, valve.store.flash, 0s, random.new(1)) }
-      expect valve.label().version == at
+      if rng.below(3) == 0 {
+        valve = Valve.boot(1, valve.agenda.saved(), 0s, random.new(1))
+      }
+
+      expect valve.holding().running.version == at
       valve.receive(0s, 7, :piece(piece))
     }
 
-    expect valve.store.held == next
+    expect valve.agenda.running() == next
   }
 }
 
@@ -177,7 +184,7 @@ test "a stream of requests doesn't put off the pieces, which go out 20 ms apart"
   for ms in 0..=60 {
     valve.receive(ms * 1ms, 7, :request(Request {
       to: 1,
-      label: valve.label(),
+      label: valve.holding().running,
       indexes: [0, 1, 2],
     }))
 
@@ -202,7 +209,7 @@ test "new pieces put off a request, but announcements and repeated pieces don't"
   next = sample(2, 31)
   expect requests_while_hearing(tenths => :piece(next.pieces[tenths])) == 0
   expect requests_while_hearing(_ => :piece(next.pieces[0])) >= 4
-  expect requests_while_hearing(_ => :announce(next.label)) >= 4
+  expect requests_while_hearing(_ => announcing(next)) >= 4
 }
 
 test "the wait before a request varies from 250 to 750 ms" {
@@ -214,7 +221,7 @@ test "the wait before a request varies from 250 to 750 ms" {
 test "a valve that's loaded in the middle of fetching a newer schedule keeps asking for it" {
   newest = sample(3, 2)
   var valve = valve_running(sample(1, 1))
-  valve.receive(0s, 7, :announce(newest.label))
+  valve.receive(0s, 7, announcing(newest))
   expect valve.load(0s, sample(2, 1))
   expect requests_in(valve.run_until(750ms)).first()
     == Request { to: 7, label: newest.label, indexes: [0, 1] }
@@ -222,7 +229,7 @@ test "a valve that's loaded in the middle of fetching a newer schedule keeps ask
 
 test "a valve that switches schedules owes no pieces of the old one" {
   var valve = valve_running(sample(1, 4))
-  valve.receive(0s, 7, :request(Request { to: 1, label: valve.label(), indexes: [3] }))
+  valve.receive(0s, 7, :request(Request { to: 1, label: valve.holding().running, indexes: [3] }))
   expect valve.load(0s, sample(2, 1))
   expect pieces_in(valve.run_until(1m)) == []
 }
@@ -232,16 +239,16 @@ test "an older schedule can't interrupt a fetch, but is taken once the holder ha
   var valve = valve_running(sample(1, 1))
   valve.receive(0s, 7, :piece(sample(3, 2).pieces[0]))
   valve.receive(0s, 8, :piece(middle.pieces[0]))
-  expect valve.label().version == 1
+  expect valve.holding().running.version == 1
 
   expect requests_in(valve.run_until(1h)).size == 20
   valve.receive(1h, 8, :piece(middle.pieces[0]))
-  expect valve.store.held == middle
+  expect valve.agenda.running() == middle
 }
 
 test "a valve keeps asking a holder that keeps answering, and only then makes 20 more requests" {
   next = sample(2, 3)
-  answer = each(Message.announce(next.label), :piece(next.pieces[0]))
+  answer = each(announcing(next), :piece(next.pieces[0]))
   var valve = valve_running(sample(1, 1)), now = 0s
   valve.receive(now, 7, answer)
 
@@ -263,13 +270,13 @@ test "a valve keeps asking a holder that keeps answering, and only then makes 20
 test "word of another schedule, or from a neighbor that's also asking, doesn't keep a fetch going" {
   next = sample(3, 2)
   noise = each(
-    Message.announce(sample(2, 1).label),
-    :announce(sample(1, 1).label),
+    announcing(sample(2, 1)),
+    announcing(sample(1, 1)),
     :request(Request { to: 7, label: next.label, indexes: [0] }),
   )
 
   var valve = valve_running(sample(1, 1)), asked = 0
-  valve.receive(0s, 7, :announce(next.label))
+  valve.receive(0s, 7, announcing(next))
   for second in 1..=60 {
     asked += requests_in(valve.run_until(second * 1s)).count(request => request.label == next.label)
     valve.receive(second * 1s, 8, noise)
@@ -281,7 +288,7 @@ test "word of another schedule, or from a neighbor that's also asking, doesn't k
 test "the farmer's schedule needs a higher number" {
   var valve = valve_running(sample(2, 1))
   expect not valve.load(0s, each(sample(1, 1), sample(2, 1), sample(2, 1, each(1..5))))
-  expect valve.store.held == sample(2, 1)
+  expect valve.agenda.running() == sample(2, 1)
 }
 
 test "a valve isn't upset by any messages at all" (heard: List<(ValveId, Message)>) {
@@ -290,10 +297,76 @@ test "a valve isn't upset by any messages at all" (heard: List<(ValveId, Message
     valve.receive(now, from, message)
     now += 400ms
     _ = valve.run_until(now)
-    expect valve.store.held == sample(2, 3)
+    expect valve.agenda.running() == sample(2, 3)
   }
 
   // With nothing more to hear, it goes back to one announcement in a longest round.
   _ = valve.run_until(now + 1h)
   expect valve.run_until(now + 1h + 10_240s).size <= 11
+}
+
+fn valve_with(running: Schedule, waiting: Schedule) -> Valve {
+  var valve = valve_running(running)
+  expect valve.load(0s, waiting)
+  valve
+}
+
+test "a valve is due at a start, and changes over then without a word" {
+  start = 200 * 1m
+  var valve = valve_with(sample(100, 1), sample(200, 1, start: start))
+  _ = valve.run_until(start - 1us)
+  expect valve.is_open(100) and not valve.is_open(200) and valve.due_at() == start
+  expect valve.run_until(start + 1m) == []
+  expect valve.is_open(200) and not valve.is_open(100)
+}
+
+test "a valve announces both of its schedules, and sends pieces of either" {
+  (running, waiting) = (sample(2, 2), sample(3, 2, start: 1h))
+  var valve = valve_with(running, waiting)
+  for whole in [waiting, running] {
+    valve.receive(0s, 7, :request(Request { to: 1, label: whole.label, indexes: [1] }))
+  }
+
+  expect valve.run_until(1s)
+    == [:piece(waiting.pieces[1]), :piece(running.pieces[1]), announcing(running, waiting)]
+}
+
+test "a valve that has gone quiet speaks up if a neighbor has something else waiting, or nothing" {
+  (running, waiting) = (sample(2, 1), sample(4, 1, start: 24h))
+  var valve = valve_with(running, waiting)
+  _ = valve.run_until(2h)
+  valve.receive(2h, 7, each(announcing(running), announcing(running, sample(3, 1, start: 24h))))
+  expect valve.run_until(2h + 1s) == [announcing(running, waiting)]
+}
+
+test "announcements that were on their way at a start still keep a valve quiet" {
+  (running, waiting) = (sample(1, 1), sample(2, 1, start: 100ms))
+  var valve = valve_with(running, waiting)
+  for neighbor in [7, 8] { valve.receive(100ms, neighbor, announcing(running, waiting)) }
+  expect valve.run_until(1s) == []
+}
+
+test "a schedule whose start has come is fetched before a higher one for later" {
+  (urgent, later) = (sample(5, 1), sample(10, 2, start: 24h))
+  var valve = valve_running(sample(1, 1))
+  valve.receive(0s, 7, :piece(later.pieces[0]))
+  valve.receive(0s, 7, announcing(urgent, later))
+  expect requests_in(valve.run_until(750ms))[0].label == urgent.label
+
+  valve.receive(750ms, 7, :piece(urgent.pieces[0]))
+  valve.receive(750ms, 7, announcing(urgent, later))
+  expect requests_in(valve.run_until(1500ms))[0]
+    == Request { to: 7, label: later.label, indexes: [1] }
+}
+
+test "at a start, a valve stops sending and asking for lower schedules, but not the new one" {
+  (running, waiting) = (sample(1, 1), sample(3, 1, start: 10ms))
+  var valve = valve_with(running, waiting)
+  valve.receive(0s, 7, announcing(sample(2, 1)))
+  for whole in [running, waiting] {
+    valve.receive(0s, 8, :request(Request { to: 1, label: whole.label, indexes: [0] }))
+  }
+
+  said = valve.run_until(1m)
+  expect requests_in(said) == [] and pieces_in(said) == waiting.pieces
 }

@@ -4,21 +4,38 @@ part of valve
 
 pub type Event = hear(Duration, ValveId, Message) | wake(Duration)
 
-// The valve lacks this schedule, has saved no wrong piece of it, and isn't fetching a newer one.
-spec fn Valve.is_ready_for(self, next: Schedule) -> Bool {
-  @store.is_ready_for(next) and not @is_fetching_newer_than(next.label)
+spec fn Event.time(self) -> Duration {
+  match self {
+    :hear(now, _, _) | :wake(now) => now
+  }
 }
 
-spec fn Valve.is_fetching_newer_than(self, label: Label) -> Bool {
-  @fetch is some(fetch) and fetch.label.is_newer_than(label)
+// The valve wants this schedule, has saved no wrong piece of it, and isn't fetching another first.
+spec fn Valve.is_ready_for(self, next: Schedule) -> Bool {
+  @agenda.is_ready_for(next) and not @is_fetching_before(next.label)
+}
+
+spec fn Valve.is_fetching_before(self, label: Label) -> Bool {
+  @fetch is some(fetch) and goes_before(fetch.label, label, @agenda.now)
+}
+
+// Neither the waiting schedule nor `next` starts between the last call and then.
+spec fn Valve.is_steady_until(self, next: Schedule, now: Duration) -> Bool {
+  @holding().at(now) == @holding() and (next.label.start <= @agenda.now or now < next.label.start)
+}
+
+// The message announces the valve's own schedules.
+fn Valve.is_echo(self, message: Message) -> Bool {
+  message is :announce(_) and message.agrees_with(@holding(), @agenda.now)
 }
 
 // The message is a true piece of `next`, or else can't take the valve on to another schedule.
-spec fn leaves_room_for(message: Message, next: Schedule, running: Label) -> Bool {
+spec fn leaves_room_for(message: Message, next: Schedule, own: Holding, now: Duration) -> Bool {
   match message {
-    :announce(label) => not label.is_newer_than(next.label)
+    :announce(holding) => not goes_before(holding.running, next.label, now)
+      and if holding.waiting is some(label) { not goes_before(label, next.label, now) }
     :request(_) => true
-    :piece(piece) => next.has(piece) or not piece.label.is_newer_than(running)
+    :piece(piece) => next.has(piece) or not own.would_take(piece.label, now)
   }
 }
 
@@ -30,20 +47,23 @@ spec fn Event.brings(self, piece: Piece) -> Bool {
 pub fn switches_once_sent_every_piece(take valve: Valve, next: Schedule, events: [Event]) -> Bool {
   proved require valve.is_ready_for(next)
   proved require every event in events {
-    if event is :hear(_, _, message) { leaves_room_for(message, next, valve.label()) }
+    valve.is_steady_until(next, event.time())
+      and if event is :hear(now, _, message) {
+        leaves_room_for(message, next, valve.holding(), now)
+      }
   }
 
   proved require every piece in next.pieces {
-    valve.store.has(next.label, piece.index) or events.any(event => event.brings(piece))
+    valve.agenda.has(next.label, piece.index) or events.any(event => event.brings(piece))
   }
 
   claim result
 
-  spec before = valve.label()
+  spec before = valve.holding()
   for at, event in events {
-    invariant valve.is_ready_for(next) and valve.label() == before
+    invariant valve.is_ready_for(next) and valve.holding() == before
     invariant every index, piece in next.pieces {
-      valve.store.has(next.label, index)
+      valve.agenda.has(next.label, index)
         or any later in at..events.size { events[later].brings(piece) }
     }
 
@@ -52,10 +72,10 @@ pub fn switches_once_sent_every_piece(take valve: Valve, next: Schedule, events:
       :wake(now) => _ = valve.wake(now)
     }
 
-    if valve.store.held == next { return true }
+    if valve.agenda.find(next.label) == next { return true }
   }
 
-  proof store.a_piece_is_missing(valve.store, next.label)
+  proof agenda.a_piece_is_missing(valve.agenda, next.label)
   false
 }
 
@@ -67,7 +87,8 @@ pub data Heard { at: Time, from: ValveId, message: Message }
 // next, unless two neighbors say the same for it. One of them, `ally`, isn't enough. If it switches
 // schedules first, it has 1 s from then.
 pub fn speaks_up_quickly(take valve: Valve, first: Heard, later: [Heard], ally: ValveId) -> Bool {
-  proved require valve.timer.has_begun_by(first.at) and first.message.label() != valve.label()
+  proved require valve.timer.has_begun_by(first.at)
+    and not first.message.agrees_with(valve.holding().at(first.at), max(first.at, valve.agenda.now))
   claim result
 
   // So a valve can't keep its deadline by being due again and again at one instant.
@@ -80,15 +101,17 @@ pub fn speaks_up_quickly(take valve: Valve, first: Heard, later: [Heard], ally: 
     invariant 0 <= done <= later.size and deadline <= trickle.end_of_time
     decreases (later.size - done, deadline.micros() - valve.due_at().micros())
 
-    (own, now) = (valve.label(), valve.due_at())
+    now = valve.due_at()
     if now > deadline { return false }
     if later.get(done) is some(heard) and heard.at <= now {
-      if heard.message == :announce(own) and heard.from != ally { return true }
+      own = valve.holding().at(heard.at)
       valve.receive(heard.at, heard.from, heard.message)
-      if valve.label() != own { deadline = heard.at + 1s }
+      if valve.is_echo(heard.message) and heard.from != ally { return true }
+      if valve.holding() != own { deadline = heard.at + 1s }
       done += 1
-    } else if valve.wake(now).has(:announce(own)) {
-      return true
+    } else {
+      own = valve.holding().at(now)
+      if valve.wake(now).has(:announce(own)) { return true }
     }
   }
 }
@@ -100,18 +123,20 @@ pub fn quiets_down(take valve: Valve, events: [Event]) -> Bool {
   proved require valve.fetch is none and valve.owed.is_empty() and valve.timer.is_calm()
   proved require every event in events {
     match event {
-      :hear(_, _, message) => message == :announce(valve.label())
+      :hear(_, _, message) => message == :announce(valve.holding())
       :wake(now) => now <= trickle.end_of_time
     }
   }
 
   claim result
 
-  own = valve.label()
+  spec own = valve.holding()
   var round = valve.timer.round, ends_at = valve.timer.ends_at, has_spoken = false
   for event in events {
     invariant valve.fetch is none and valve.owed.is_empty() and valve.timer.is_calm()
-    invariant valve.label() == own and valve.timer.round == round and valve.timer.ends_at == ends_at
+    invariant valve.holding() == own.at(valve.agenda.now)
+      and valve.timer.round == round
+      and valve.timer.ends_at == ends_at
     invariant if has_spoken { valve.timer.has_had_turn() }
 
     match event {
@@ -119,7 +144,7 @@ pub fn quiets_down(take valve: Valve, events: [Event]) -> Bool {
       :wake(now) => {
         said = valve.wake(now)
         if not said.is_empty() {
-          if has_spoken or said != [:announce(own)] { return false }
+          if has_spoken or said != [:announce(valve.holding())] { return false }
           has_spoken = true
         }
 
@@ -142,10 +167,10 @@ pub fn quiets_down(take valve: Valve, events: [Event]) -> Bool {
 // it when it's next woken, unless it has kept quiet in its last seven turns.
 pub fn keeps_quiet_for_two(take valve: Valve, first: Heard, second: Heard, woken_at: Time) -> Bool {
   proved require valve.timer.may_keep_quiet() and first.from != second.from
-  proved require first.message == :announce(valve.label()) and second.message == first.message
+  proved require first.message == :announce(valve.holding()) and second.message == first.message
   claim result
 
   valve.receive(first.at, first.from, first.message)
   valve.receive(second.at, second.from, second.message)
-  not valve.wake(woken_at).has(first.message)
+  not valve.wake(woken_at).any(message => message is :announce(_))
 }
