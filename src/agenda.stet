@@ -29,6 +29,15 @@ pub fn Holding.would_take(self, label: Label, now: Duration) -> Bool {
   label.is_newer_than(@rival(label.start, now))
 }
 
+// Returns what two valves have once each has taken what it would from the other.
+pub fn Holding.merged(self, other: Holding) -> Holding {
+  running = if other.running.is_newer_than(@running) { other.running } else { @running }
+  var newest = running
+  if @waiting is some(label) and label.is_newer_than(newest) { newest = label }
+  if other.waiting is some(label) and label.is_newer_than(newest) { newest = label }
+  Holding { running, waiting: if newest == running { none } else { newest } }
+}
+
 type Side = Int where 0 <= it <= 1
 
 // `now` is the latest time that it has been told.

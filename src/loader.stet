@@ -22,7 +22,7 @@ pub fn Loader.load(
   waterings: [Watering],
 ) -> LoadOutcome {
   if @used.get(version) is some(first) and first.waterings != waterings {
-    return mesh.offer(id, version) else :number_used(first.valve)
+    return mesh.offer(id, version, 0s) else :number_used(first.valve)
   }
 
   outcome = mesh.load(id, version, waterings)

@@ -118,6 +118,7 @@ test "a broken rule is named, and exits with 3" with scenarios {
   (breach, message) = each(
     (Breach.went_back(4, 2, 1), "valve 4 went back from schedule 2 to 1"),
     (Breach.never_loaded(4, 2), "valve 4 runs a schedule 2 that nobody loaded"),
+    (Breach.early(4, 2), "valve 4 runs schedule 2 before its start"),
   )
 
   scenarios.run(() => report_breach(breach), autostart: false, () => {

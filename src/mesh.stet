@@ -5,7 +5,7 @@ import ./farm { Farm }
 import ./power_cut
 import ./radio { Percent, Radio }
 import ./referee { Breach, Referee }
-import ./schedule { Schedule, ValveId, Version, Watering }
+import ./schedule { Schedule, Start, ValveId, Version, Watering }
 import ./valve { Message, Valve }
 
 // How valves crash by themselves. Both times are averages.
@@ -73,19 +73,28 @@ pub fn Mesh.is_open(self, id: ValveId) -> Bool? {
 
 // Plugs in the farmer's cable, and returns why the valve would refuse that number, if it would. The
 // cable powers the valve, so one that has crashed restarts.
-pub fn Mesh.offer(edit self, id: ValveId, version: Version) -> LoadOutcome? {
+pub fn Mesh.offer(edit self, id: ValveId, version: Version, start: Start) -> LoadOutcome? {
   if @nodes[id - 1].state is :crashed(_) { @switch_on(id) }
   :up(valve) = @nodes[id - 1].state else return :switched_off
-  if valve.would_load(@now, version, 0s) { none } else { :not_newer }
+  if valve.would_load(@now, version, start) { none } else { :not_newer }
 }
 
 // The write isn't torn, since the cable is in. This takes any waterings under any number, as real
 // valves do when two people are loading, so a script's loads go through a Loader.
-pub fn Mesh.load(edit self, id: ValveId, version: Version, waterings: [Watering]) -> LoadOutcome {
-  if @offer(id, version) is some(refusal) { return refusal }
+pub fn Mesh.load(
+  edit self,
+  id: ValveId,
+  version: Version,
+  waterings: [Watering],
+  start: Start = 0s,
+) -> LoadOutcome {
+  if @offer(id, version, start) is some(refusal) { return refusal }
   :up(valve) = edit @nodes[id - 1].state else panic("a valve that takes an offer is up")
-  if not valve.load(@now, Schedule.new(version, waterings)) { panic("the valve took the offer") }
-  @referee.see_load(version, waterings)
+  if not valve.load(@now, Schedule.new(version, waterings, start)) {
+    panic("the valve took the offer")
+  }
+
+  @referee.see_load(version, waterings, start)
   @follow_up(id)
   :loaded
 }
@@ -109,7 +118,7 @@ pub fn Mesh.switch_on(edit self, id: ValveId) {
   edit node = @nodes[id - 1]
   if node.state is :up(_) { return }
   valve = Valve.boot(id, node.saved(), @now, random.new(@rng.next()))
-  @referee.see_running(id, valve.agenda.running())
+  @referee.see_running(id, valve.agenda.running(), @now)
   node.state = :up(valve)
   node.wake_at = none
   @plan_flip(id)
@@ -142,7 +151,8 @@ pub fn Mesh.settle(edit self, limit: Duration) -> Bool {
     late = @behind().map(id => (id, @held_by(id)))
     if late.is_empty() { return true }
 
-    // Each of these has to switch, so there's no need to search the farm again until they all have.
+    // Each of these is behind until its own schedules change, whatever starts meanwhile. So there's
+    // no need to search the farm again until they all have.
     for (id, held) in late {
       while @held_by(id) == held {
         if @now == end { return false }
@@ -152,16 +162,13 @@ pub fn Mesh.settle(edit self, limit: Duration) -> Bool {
   }
 }
 
-// Returns the valves that have a radio path to a newer schedule than their own. A path may lead
+// Returns the valves that have a radio path to a schedule that they would take. A path may lead
 // through a valve that has crashed, since that will be back, but not through one that's off.
 pub fn Mesh.behind(self) -> List<ValveId> {
   @farm.islands(id => @nodes[id - 1].state is not :off(_)).flat_map(island => {
-    var newest = @held_by(island[0]).running
-    for id in island {
-      if @held_by(id).running.is_newer_than(newest) { newest = @held_by(id).running }
-    }
-
-    island.filter(id => @held_by(id).running != newest)
+    var best = @held_by(island[0])
+    for id in island { best = best.merged(@held_by(id)) }
+    island.filter(id => @held_by(id) != best)
   })
 }
 
@@ -252,7 +259,7 @@ fn Mesh.follow_up(edit self, id: ValveId) {
   edit node = @nodes[id - 1]
   :up(valve) = node.state else panic("only a valve that's up does anything")
   if valve.holding() != node.held {
-    @referee.see_running(id, valve.agenda.running())
+    @referee.see_running(id, valve.agenda.running(), @now)
     node.held = valve.holding()
   }
 

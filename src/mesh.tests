@@ -1,10 +1,21 @@
 import ./samples { sample }
-import ./schedule { Label }
 
 const stormy = Radio { loss: 40, repeats: 20, max_delay: 3s }
 
 fn Mesh.load_sample(edit self, id: ValveId, version: Version, pieces: Int, flavor: Int = 0) {
   expect @load(id, version, sample(version, pieces, flavor).waterings()) == :loaded
+}
+
+fn Mesh.load_for(edit self, start: Start, id: ValveId, version: Version, pieces: Int) {
+  expect @load(id, version, sample(version, pieces).waterings(), start) == :loaded
+}
+
+// Returns the running and the waiting number of each valve.
+fn Mesh.numbers(self) -> List<(Int, Int?)> {
+  List.filled_by(@nodes.size, at => {
+    held = @held_by(at + 1)
+    (held.running.version, held.waiting?.version)
+  })
 }
 
 fn Mesh.versions(self) -> List<Version> { @nodes.map(node => node.held.running.version) }
@@ -297,7 +308,64 @@ test "a message that's on its way when its link is cut still arrives" {
   expect mesh.all_hold(sample(1, 1))
 }
 
-// No valve breaks a rule by itself, so the next three tests tamper with one.
+test "a schedule spreads ahead, waits in quiet, and starts everywhere at once with no radio" (
+  seed: Int,
+) {
+  var mesh = Mesh.new(Farm.new(3, 2), seed)
+  mesh.radio = stormy
+  mesh.load_for(24h + 2m, 1, 2, 3)
+  expect mesh.settle(3h) and mesh.numbers().all(held => held == (0, 2))
+  expect mesh.idle_chatter() <= 6 * 11
+
+  mesh.radio.loss = 100
+  mesh.run(24h + 2m - 1ms - mesh.now)
+  expect mesh.all_hold(Schedule.blank()) and mesh.is_open(6) == false
+  mesh.run(1ms)
+  expect mesh.all_hold(sample(2, 3, start: 24h + 2m)) and mesh.is_open(6) == true
+}
+
+test "a valve that missed a whole schedule gets it, and the one that now waits" (seed: Int) {
+  var mesh = Mesh.new(Farm.new(3, 1), seed)
+  mesh.radio = stormy
+  mesh.switch_off(3)
+  mesh.load_for(4h, 1, 2, 3)
+  mesh.run(4h)
+  mesh.load_for(48h, 1, 3, 3)
+  expect mesh.settle(3h) and mesh.numbers() == [(2, 3), (2, 3), (0, none)]
+  mesh.switch_on(3)
+  expect mesh.settle(3h) and mesh.numbers().all(held => held == (2, 3))
+}
+
+test "two long schedules both get through while valves keep crashing as they save them" {
+  var mesh = Mesh.new(Farm.new(3, 2), each(1..4))
+  mesh.radio = stormy
+  mesh.set_crashes(Crashes { uptime: 2m, downtime: 10s, tears: 25 })
+  mesh.load_for(48h, 1, 10, 30)
+  mesh.load_sample(6, 5, 30)
+  expect mesh.settle(12h) and mesh.numbers().all(held => held == (5, 10))
+}
+
+test "a replaced schedule that starts at a valve that was cut off spreads from there" {
+  var mesh = Mesh.new(Farm.new(2, 1), each(1..4))
+  mesh.load_for(1h, 1, 2, 1)
+  expect mesh.settle(1m)
+  mesh.farm.cut(1, 2)
+  mesh.load_for(48h, 1, 3, 1)
+  mesh.run(2h)
+  expect mesh.numbers() == [(0, 3), (2, none)]
+  mesh.farm.link(1, 2)
+  expect mesh.settle(30m) and mesh.numbers() == [(2, 3), (2, 3)]
+}
+
+test "a start in the middle of a spread makes no piece go twice" {
+  var mesh = Mesh.new(Farm.new(2, 1), each(1..4))
+  mesh.load_for(4s, 1, 1, 100)
+  mesh.run(4s)
+  expect 0 < mesh.counts.pieces < 100
+  expect mesh.settle(1m) and mesh.counts.pieces == 100
+}
+
+// No valve breaks a rule by itself, so the next four tests tamper with one.
 test "the referee stops a run in which a valve switches to a schedule that nobody loaded" {
   var mesh = Mesh.new(Farm.new(2, 1), 1)
   mesh.load_sample(1, 1, 1)
@@ -332,9 +400,25 @@ test "the referee stops a run in which a valve restarts without the schedule tha
   expect mesh.run(1m) fails :went_back(id, 1, 0)
 }
 
+test "the referee stops a run in which a valve's clock starts a schedule early" {
+  var mesh = Mesh.new(Farm.new(1, 1), 1)
+  mesh.load_for(1h, 1, 1, 1)
+  :up(valve) = edit mesh.nodes[0].state else panic("it's up")
+  _ = valve.wake(1h)
+  expect mesh.run(1s) fails :early(1, 1)
+}
+
 type Spot = Int where 1 <= it <= 6
 type Few = Int where 1 <= it <= 4
-type Act = load(Spot, Few, Few) | off(Spot) | on(Spot) | cut(Spot, Spot) | link(Spot, Spot)
+
+type Act =
+  | load(Spot, Few, Few)
+  | load_for(u8, Spot, Few, Few)
+  | off(Spot)
+  | on(Spot)
+  | cut(Spot, Spot)
+  | link(Spot, Spot)
+
 data Step { act: Act, pause_in_tenths: u8 }
 type Steps = List<Step> where it.size <= 20
 
@@ -346,6 +430,13 @@ fn Mesh.carry_out(edit self, act: Act) -> Version? {
     :load(id, version, pieces) => {
       if @load(id, version, sample(version, pieces).waterings()) is :loaded { return version }
     }
+    :load_for(lead, id, version, pieces) => {
+      // It may start at once, while it spreads, or hours later.
+      start = @now + Int(lead) * lead * 200ms
+      if @load(id, version, sample(version, pieces).waterings(), start) is :loaded {
+        return version
+      }
+    }
     :off(id) => @switch_off(id)
     :on(id) => @switch_on(id)
     :cut(a, b) => @farm.cut(a, b)
@@ -355,7 +446,7 @@ fn Mesh.carry_out(edit self, act: Act) -> Version? {
   none
 }
 
-// The referee fails this test if a valve ever goes back, or runs what the farmer didn't load.
+// The referee fails this test if a valve ever goes back, is early or runs what nobody loaded.
 test "whatever happens, the newest schedule ends up everywhere and the farm goes quiet" (
   seed: Int,
   steps: Steps,
@@ -373,16 +464,16 @@ test "whatever happens, the newest schedule ends up everywhere and the farm goes
   for id in 1..=6 { mesh.switch_on(id) }
   for id in 1..6 { mesh.farm.link(id, id + 1) }
   expect mesh.settle(6h)
-  expect mesh.nodes.all(
-    node => node.held == mesh.held_by(1) and node.held.running.version == newest
-  )
+  agreed = mesh.held_by(1)
+  expect mesh.labels_in_flash().all(held => held == agreed)
+  expect (agreed.waiting else agreed.running).version == newest
 
   mesh.set_crashes(Crashes {})
   expect mesh.idle_chatter() <= 6 * 11
 }
 
-fn Mesh.labels_in_flash(self) -> List<Label> {
-  @nodes.map(node => Agenda.open(node.saved(), @now).holding().running)
+fn Mesh.labels_in_flash(self) -> List<Holding> {
+  @nodes.map(node => Agenda.open(node.saved(), @now).holding())
 }
 
 // A slow model of `behind`, which reads the flash and passes each label on a hop at a time.
@@ -390,18 +481,23 @@ fn Mesh.behind_by_flash(self) -> List<ValveId> {
   saved = @labels_in_flash()
   ids = List.filled_by(saved.size, at => ValveId(at + 1))
   in_service = ids.filter(id => @nodes[id - 1].state is not :off(_))
-  var newest = copy saved
+  var in_reach = saved.map(held => Set.of([held.running, held.waiting else held.running]))
   for _ in ids {
     for id in in_service {
       for other in @farm.neighbors_of(id) {
-        if in_service.has(other) and newest[other - 1].is_newer_than(newest[id - 1]) {
-          newest[id - 1] = newest[other - 1]
+        if in_service.has(other) {
+          in_reach[id - 1] = in_reach[id - 1].union(in_reach[other - 1])
         }
       }
     }
   }
 
-  ids.filter(id => newest[id - 1] != saved[id - 1])
+  ids.filter(id => in_reach[id - 1].any(label => {
+    own = saved[id - 1]
+    label.is_newer_than(
+      if label.start <= @now { own.running } else { own.waiting else own.running }
+    )
+  }))
 }
 
 test "what's reported of each valve, with power or without, is what its flash holds" (
@@ -413,7 +509,7 @@ test "what's reported of each valve, with power or without, is what its flash ho
   for step in steps {
     _ = mesh.carry_out(step.act)
     for _ in 0..5 {
-      expect List.filled_by(6, at => mesh.held_by(at + 1).running) == mesh.labels_in_flash()
+      expect List.filled_by(6, at => mesh.held_by(at + 1)) == mesh.labels_in_flash()
       expect mesh.behind().sorted() == mesh.behind_by_flash()
       mesh.run(step.pause() / 5)
     }
