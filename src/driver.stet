@@ -4,7 +4,7 @@ import ./loader { Loader }
 import ./mesh { Crashes, Mesh }
 import ./referee { Breach, Referee }
 import ./report
-import ./schedule { ValveId, Version, Watering }
+import ./schedule { Start, ValveId, Version, Watering }
 import ./script { Command, Script, waterings_in }
 
 // A `settle` ran out of time.
@@ -13,10 +13,13 @@ pub data Unsettled { behind: Size }
 pub fn play(script: Script, seed: Int) {
   claim if Referee.see_running failed _ { fails Breach }
 
-  // Once a valve has taken a number, no valve is ever given other waterings under it.
-  claim before Mesh.load(_, _, version, waterings) {
-    every Mesh.load(_, _, earlier_version, earlier_waterings) returned outcome {
-      if outcome is :loaded and earlier_version == version { earlier_waterings == waterings }
+  // Once a valve has taken a number, no valve is ever given other waterings or another start under
+  // it.
+  claim before Mesh.load(_, _, version, waterings, start) {
+    every Mesh.load(_, _, earlier_version, earlier_waterings, earlier_start) returned outcome {
+      if outcome is :loaded and earlier_version == version {
+        earlier_waterings == waterings and earlier_start == start
+      }
     }
   }
 
@@ -24,8 +27,8 @@ pub fn play(script: Script, seed: Int) {
   var mesh = Mesh.new(Farm.new(layout.columns, layout.rows, layout.reach), seed)
   var loader = Loader.new()
   for command in script.commands {
-    invariant every Mesh.load(_, _, version, waterings) returned outcome {
-      if outcome is :loaded { loader.remembers(version, waterings) }
+    invariant every Mesh.load(_, _, version, waterings, start) returned outcome {
+      if outcome is :loaded { loader.remembers(version, waterings, start) }
     }
 
     obey(edit mesh, edit loader, command)
@@ -42,7 +45,8 @@ fn obey(edit mesh: Mesh, edit loader: Loader, command: Command) {
     :crashes(uptime) => mesh.set_crashes(Crashes { ..mesh.crashes, uptime })
     :downtime(downtime) => mesh.set_crashes(Crashes { ..mesh.crashes, downtime })
     :tears(tears) => mesh.set_crashes(Crashes { ..mesh.crashes, tears })
-    :load(id, version, waters) => load(edit mesh, edit loader, id, version, waterings_in(waters))
+    :load(id, version, waters, start) =>
+      load(edit mesh, edit loader, id, version, waterings_in(waters), start)
     :off(valves) => for id in valves.first..=valves.last { mesh.switch_off(id) }
     :on(valves) => for id in valves.first..=valves.last { mesh.switch_on(id) }
     :cut(a, b) => mesh.farm.cut(a, b)
@@ -61,12 +65,16 @@ fn load(
   id: ValveId,
   version: Version,
   waterings: [Watering],
+  start: Start,
 ) {
-  outcome = loader.load(edit mesh, id, version, waterings)
-  held = mesh.held_by(id).running
+  outcome = loader.load(edit mesh, id, version, waterings, start)
+
+  // This is the schedule that was loaded, or else the one that it had to beat.
+  held = mesh.held_by(id).rival(start, mesh.now)
+  wait = if start > mesh.now { ", to start {report.minute(start)}" } else { "" }
   say(mesh.now, match outcome {
     :loaded =>
-      "valve {id} loads schedule {version} ({held.piece_count.with_noun("piece", "pieces")})"
+      "valve {id} loads schedule {version} ({held.piece_count.with_noun("piece", "pieces")}){wait}"
     :not_newer => "valve {id} refuses schedule {version}, as it has {held.version}"
     :switched_off => "valve {id} is off, so it can't load schedule {version}"
     :number_used(first) =>

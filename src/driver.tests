@@ -61,12 +61,13 @@ test "a line that says what's already so changes nothing in a run" (seed: Int, s
 
 type Spot = Int where 1 <= it <= 4
 type Few = Int where 1 <= it <= 3
-type Act = load(Spot, Few, Few) | off(Spot) | on(Spot) | cut | link | run(Seconds)
+type Act = load(Spot, Few, Few, Few) | off(Spot) | on(Spot) | cut | link | run(Seconds)
 type Acts = List<Act> where it.size <= 16
 
 fn Act.line(self) -> Text {
   match self {
-    :load(id, version, size) => "water 1-{size} 06:00 30m\nload {version} at {id}"
+    :load(id, version, size, start) =>
+      "water 1-{size} 06:00 30m\nload {version} at {id} from day 1 00:0{start - 1}"
     :off(id) => "off {id}"
     :on(id) => "on {id}"
     :cut => "cut 2 3"
@@ -84,8 +85,10 @@ test "in one run, a number stands for one schedule at every valve" (seed: Int, a
   for command in parsed.commands {
     obey(edit mesh, edit loader, command)
     for id in 1..=4 {
-      held = mesh.held_by(id).running
-      expect first_seen.get_or_insert(held.version, held) == held
+      held = mesh.held_by(id)
+      for label in [held.running, held.waiting else held.running] {
+        expect first_seen.get_or_insert(label.version, label) == label
+      }
     }
   }
 }

@@ -1,33 +1,35 @@
 // Whoever does the loading. No valve knows what was loaded at the others, so it's the loader that
 // remembers which numbers have been used, and for what.
 import ./mesh { LoadOutcome, Mesh }
-import ./schedule { ValveId, Version, Watering }
+import ./schedule { Start, ValveId, Version, Watering }
 
-data FirstLoad { valve: ValveId, waterings: List<Watering> }
+data FirstLoad { valve: ValveId, waterings: List<Watering>, start: Start }
 
 pub type Loader { used: Map<Version, FirstLoad> = Map() }
 
 pub fn Loader.new() -> Loader { Loader {} }
 
-pub spec fn Loader.remembers(self, version: Version, waterings: [Watering]) -> Bool {
-  @used.get(version) is some(first) and first.waterings == waterings
+pub spec fn Loader.remembers(self, version: Version, waterings: [Watering], start: Start) -> Bool {
+  @used.get(version) is some(first) and first.waterings == waterings and first.start == start
 }
 
-// Refuses a number that was taken with other waterings. The valve's own refusals come first.
+// Refuses a number that was taken with other waterings or another start. The valve's own refusals
+// come first.
 pub fn Loader.load(
   edit self,
   edit mesh: Mesh,
   id: ValveId,
   version: Version,
   waterings: [Watering],
+  start: Start,
 ) -> LoadOutcome {
-  if @used.get(version) is some(first) and first.waterings != waterings {
-    return mesh.offer(id, version, 0s) else :number_used(first.valve)
+  if @used.get(version) is some(first) and (first.waterings != waterings or first.start != start) {
+    return mesh.offer(id, version, start) else :number_used(first.valve)
   }
 
-  outcome = mesh.load(id, version, waterings)
+  outcome = mesh.load(id, version, waterings, start)
   if outcome is :loaded and not @used.has(version) {
-    @used[version] = FirstLoad { valve: id, waterings }
+    @used[version] = FirstLoad { valve: id, waterings, start }
   }
 
   outcome

@@ -4,11 +4,11 @@ import ./samples { sample }
 
 test "a load under a used number restarts a valve that has crashed, as other refusals do" {
   var mesh = Mesh.new(Farm.new(2, 1, reach: 0), 1), loader = Loader.new()
-  expect loader.load(edit mesh, 1, 5, sample(5, 1).waterings()) == :loaded
+  expect loader.load(edit mesh, 1, 5, sample(5, 1).waterings(), 0s) == :loaded
   mesh.set_crashes(Crashes { uptime: 1ms, downtime: 100h })
   mesh.run(1ms)
   expect mesh.is_open(2) is none
 
-  expect loader.load(edit mesh, 2, 5, []) == :number_used(1)
+  expect loader.load(edit mesh, 2, 5, [], 0s) == :number_used(1)
   expect mesh.is_open(2) == false and mesh.held_by(2).running.version == 0
 }

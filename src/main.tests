@@ -244,20 +244,236 @@ test "a number stays used by an empty schedule that no valve holds any more" wit
   ])
 }
 
+test "a watering that's moved to tomorrow's schedule isn't done twice today" with scenarios {
+  input = """
+    farm 1 1
+    water 1 06:00 30m
+    load 1 at 1
+    off 1
+    run 6h45m
+    on 1
+    water 1 07:00 30m
+    load 2 at 1 from day 2 00:00
+    off 1
+    run 15m
+    on 1
+    show
+    off 1
+    run 1d
+    on 1
+    show
+    """
+
+  expect_printed(input, [
+    "day 1 00:00:00  valve 1 loads schedule 1 (1 piece)",
+    "day 1 06:45:00  ran 6h45m: 0 announcements, 0 requests, 0 pieces",
+    "day 1 06:45:00  valve 1 loads schedule 2 (1 piece), to start day 2 00:00",
+    "day 1 07:00:00  ran 15m: 0 announcements, 0 requests, 0 pieces",
+    "day 1 07:00:00  0 valves are behind",
+    "  1>2",
+    "day 2 07:00:00  ran 1d: 0 announcements, 0 requests, 0 pieces",
+    "day 2 07:00:00  0 valves are behind",
+    "  2*",
+  ])
+}
+
+test "the map changes at the start, with power or without" with scenarios {
+  input = """
+    farm 1 1
+    water 1 06:00 30m
+    load 1 at 1
+    load 2 at 1 from day 1 06:10
+    off 1
+    run 6h9m59s999ms
+    show
+    on 1
+    show
+    off 1
+    run 1ms
+    show
+    on 1
+    show
+    """
+
+  expect_printed(input, [
+    "day 1 00:00:00  valve 1 loads schedule 1 (1 piece)",
+    "day 1 00:00:00  valve 1 loads schedule 2 (1 piece), to start day 1 06:10",
+    "day 1 06:09:59  ran 6h9m59s999ms: 0 announcements, 0 requests, 0 pieces",
+    "day 1 06:09:59  0 valves are behind",
+    " (1>2)",
+    "day 1 06:09:59  0 valves are behind",
+    "  1>2*",
+    "day 1 06:10:00  ran 1ms: 0 announcements, 0 requests, 0 pieces",
+    "day 1 06:10:00  0 valves are behind",
+    " (2)",
+    "day 1 06:10:00  0 valves are behind",
+    "  2",
+  ])
+}
+
+test "a higher number replaces the waiting schedule, and a lower one is refused" with scenarios {
+  input = """
+    farm 1 1
+    load 1 at 1
+    water 1 00:00 1h
+    load 2 at 1 from day 2 00:00
+    load 4 at 1 from day 4 00:00
+    load 3 at 1 from day 3 00:00
+    settle 1h
+    off 1
+    run 2d
+    on 1
+    show
+    off 1
+    run 1d
+    on 1
+    show
+    """
+
+  expect_printed(input, [
+    "day 1 00:00:00  valve 1 loads schedule 1 (1 piece)",
+    "day 1 00:00:00  valve 1 loads schedule 2 (1 piece), to start day 2 00:00",
+    "day 1 00:00:00  valve 1 loads schedule 4 (1 piece), to start day 4 00:00",
+    "day 1 00:00:00  valve 1 refuses schedule 3, as it has 4",
+    "day 1 00:00:00  settled in 0s: 0 announcements, 0 requests, 0 pieces",
+    "day 3 00:00:00  ran 2d: 0 announcements, 0 requests, 0 pieces",
+    "day 3 00:00:00  0 valves are behind",
+    "  1>4",
+    "day 4 00:00:00  ran 1d: 0 announcements, 0 requests, 0 pieces",
+    "day 4 00:00:00  0 valves are behind",
+    "  4",
+  ])
+}
+
+test "an urgent schedule runs under a higher waiting one, and drops a lower one" with scenarios {
+  input = """
+    farm 1 1
+    load 1 at 1
+    load 10 at 1 from day 8 00:00
+    water 1 00:00 20m
+    load 5 at 1
+    off 1
+    on 1
+    show
+    load 4 at 1
+    load 10 at 1
+    load 11 at 1 from day 1 00:00
+    show
+    """
+
+  expect_printed(input, [
+    "day 1 00:00:00  valve 1 loads schedule 1 (1 piece)",
+    "day 1 00:00:00  valve 1 loads schedule 10 (1 piece), to start day 8 00:00",
+    "day 1 00:00:00  valve 1 loads schedule 5 (1 piece)",
+    "day 1 00:00:00  0 valves are behind",
+    "  5>10*",
+    "day 1 00:00:00  valve 1 refuses schedule 4, as it has 5",
+    "day 1 00:00:00  valve 1 refuses schedule 10, as a different one was loaded at valve 1",
+    "day 1 00:00:00  valve 1 loads schedule 11 (1 piece)",
+    "day 1 00:00:00  0 valves are behind",
+    "  11",
+  ])
+}
+
+test "a used number is refused with another start" with scenarios {
+  input = """
+    farm 3 1 reach 0
+    water 1-3 06:00 30m
+    load 2 at 1 from day 2 06:00
+    water 1-3 06:00 30m
+    load 2 at 2 from day 2 06:01
+    water 1-3 06:00 30m
+    load 2 at 2 from day 2 06:00
+    show
+    off 1-3
+    run 1d6h5m
+    on 1-3
+    water 1-3 06:00 30m
+    load 2 at 3
+    water 1-3 06:00 30m
+    load 2 at 3 from day 2 06:00
+    show
+    """
+
+  expect_printed(input, [
+    "day 1 00:00:00  valve 1 loads schedule 2 (1 piece), to start day 2 06:00",
+    "day 1 00:00:00  valve 2 refuses schedule 2, as a different one was loaded at valve 1",
+    "day 1 00:00:00  valve 2 loads schedule 2 (1 piece), to start day 2 06:00",
+    "day 1 00:00:00  0 valves are behind",
+    "  0>2   0>2     0",
+    "day 2 06:05:00  ran 1d6h5m: 0 announcements, 0 requests, 0 pieces",
+    "day 2 06:05:00  valve 3 refuses schedule 2, as a different one was loaded at valve 1",
+    "day 2 06:05:00  valve 3 loads schedule 2 (1 piece)",
+    "day 2 06:05:00  0 valves are behind",
+    "  2*  2*  2*",
+  ])
+}
+
+test "a valve is behind if it would take a running or a waiting schedule" with scenarios {
+  input = """
+    farm 2 2
+    load 2 at 1
+    load 3 at 1 from day 3650000 23:59
+    load 3 at 2 from day 3650000 23:59
+    load 2 at 3
+    load 4 at 4 from day 2 00:00
+    off 4
+    show
+    on 4
+    show
+    load 5 at 3
+    show
+    """
+
+  expect_printed(input, [
+    "day 1 00:00:00  valve 1 loads schedule 2 (1 piece)",
+    "day 1 00:00:00  valve 1 loads schedule 3 (1 piece), to start day 3650000 23:59",
+    "day 1 00:00:00  valve 2 loads schedule 3 (1 piece), to start day 3650000 23:59",
+    "day 1 00:00:00  valve 3 loads schedule 2 (1 piece)",
+    "day 1 00:00:00  valve 4 loads schedule 4 (1 piece), to start day 2 00:00",
+    "day 1 00:00:00  2 valves are behind",
+    "  2>3   0>3",
+    "    2  (0>4)",
+    "day 1 00:00:00  4 valves are behind",
+    "  2>3   0>3",
+    "    2   0>4",
+    "day 1 00:00:00  valve 3 loads schedule 5 (1 piece)",
+    "day 1 00:00:00  3 valves are behind",
+    "  2>3   0>3",
+    "    5   0>4",
+  ])
+}
+
+test "a start on a day that's out of range is a bad script" with scenarios {
+  input = each(
+    "farm 2 1\nload 1 at 1\nload 2 at 1 from day 0 06:00\n",
+    "farm 2 1\nload 1 at 1 from day 3650000 00:00\nload 2 at 1 from day 3650001 00:00\n",
+  )
+
+  with_tool(() => {
+    expect run_command("", input: input) == CommandResult {
+      exit_code: 2,
+      stderr: "spreader: line 3: expected a day from 1 to 3,650,000\n",
+    }
+  })
+}
+
 // Few valves, numbers and waterings, so that a drawn script often uses one of them again.
 type Spot = Int where 1 <= it <= 4
 type OneOrTwo = Int where 1 <= it <= 2
 data Water { first: OneOrTwo, count: OneOrTwo, minutes: OneOrTwo }
 type Waters = List<Water> where it.size <= 2
-type Act = load(Spot, OneOrTwo, Waters) | off(Spot) | on(Spot)
+type OneToThree = Int where 1 <= it <= 3
+type Act = load(Spot, OneToThree, Waters, OneToThree?) | off(Spot) | on(Spot)
 type Acts = List<Act> where it.size <= 16
 
-data Load { valve: Int, number: Int, waterings: List<(Int, Int)> }
+data Load { valve: Int, number: Int, waterings: List<(Int, Int)>, day: Int }
 
 // A slow model of what's printed for a load, on a farm where no time passes.
 fn answer_to(load: Load, taken: [Load], is_off: Bool) -> Text {
   (valve, number) = (load.valve, load.number)
-  held = taken.last_where(earlier => earlier.valve == valve)?.number else 0
+  rivals = taken.filter(earlier => earlier.valve == valve and (load.day > 1 or earlier.day == 1))
+  held = rivals.map(earlier => earlier.number).max() else 0
   same_number = taken.filter(earlier => earlier.number == number)
   if is_off {
     return "valve {valve} is off, so it can't load schedule {number}"
@@ -267,12 +483,13 @@ fn answer_to(load: Load, taken: [Load], is_off: Bool) -> Text {
     return "valve {valve} refuses schedule {number}, as it has {held}"
   }
 
-  if same_number.any(earlier => earlier.waterings != load.waterings) {
+  if same_number.any(earlier => earlier.waterings != load.waterings or earlier.day != load.day) {
     first = same_number[0].valve
     return "valve {valve} refuses schedule {number}, as a different one was loaded at valve {first}"
   }
 
-  "valve {valve} loads schedule {number} (1 piece)"
+  wait = if load.day > 1 { ", to start day {load.day} 00:00" } else { "" }
+  "valve {valve} loads schedule {number} (1 piece){wait}"
 }
 
 test "every load is taken or refused as a list of the earlier ones says" (acts: Acts)
@@ -280,15 +497,16 @@ test "every load is taken or refused as a list of the earlier ones says" (acts: 
   var input = "farm 4 1\n", printed = "", taken = List<Load>(), is_off = [false; 4]
   for act in acts {
     match act {
-      :load(valve, number, waters) => {
-        var load = Load { valve, number, waterings: [] }
+      :load(valve, number, waters, day) => {
+        var load = Load { valve, number, waterings: [], day: day else 1 }
         for water in waters {
           last = water.first + water.count - 1
           input.add("water {water.first}-{last} 06:00 {water.minutes}m\n")
           for id in water.first..=last { load.waterings.push((id, water.minutes)) }
         }
 
-        input.add("load {number} at {valve}\n")
+        from = if day is none { "" } else { " from day {load.day} 00:00" }
+        input.add("load {number} at {valve}{from}\n")
         answer = answer_to(load, taken, is_off[valve - 1])
         printed.add("day 1 00:00:00  {answer}\n")
         if answer.contains(" loads ") { taken.push(load) }

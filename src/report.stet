@@ -2,10 +2,10 @@
 import ./mesh { Counts, Mesh }
 import ./schedule { ValveId }
 
-pub fn clock(now: Duration) -> Text {
-  seconds = now.seconds()
-  parts = [seconds / 3600 % 24, seconds / 60 % 60, seconds % 60]
-  "day {now / 24h + 1} {parts.map(part => part.zero_pad(2)).join(":")}"
+pub fn clock(now: Duration) -> Text { "{minute(now)}:{(now.seconds() % 60).zero_pad(2)}" }
+
+pub fn minute(at: Duration) -> Text {
+  "day {at / 24h + 1} {(at / 1h % 24).zero_pad(2)}:{(at / 1m % 60).zero_pad(2)}"
 }
 
 // Writes a length as a script would, such as 1h30m.
@@ -35,7 +35,8 @@ pub fn traffic(before: Counts, after: Counts) -> Text {
   parts.join(", ")
 }
 
-// Draws the farm, a row on each line, with the number of the schedule that each valve runs.
+// Draws the farm, a row on each line, with the numbers of each valve's running and waiting
+// schedules.
 pub fn map(mesh: Mesh) -> List<Text> {
   cells = List.filled_by(mesh.farm.size(), at => cell(mesh, at + 1))
   width = cells.map(text => text.size).max() else panic("a farm has a valve")
@@ -46,9 +47,11 @@ pub fn map(mesh: Mesh) -> List<Text> {
 }
 
 fn cell(mesh: Mesh, id: ValveId) -> Text {
-  version = mesh.held_by(id).running.version
-  is_open = mesh.is_open(id) else return "({version})"
-  if is_open { " {version}*" } else { " {version} " }
+  held = mesh.held_by(id)
+  var numbers = "{held.running.version}"
+  if held.waiting is some(next) { numbers.add(">{next.version}") }
+  is_open = mesh.is_open(id) else return "({numbers})"
+  if is_open { " {numbers}*" } else { " {numbers} " }
 }
 
 test length {

@@ -3,10 +3,11 @@ import time
 import ./farm
 import ./mesh { Period }
 import ./radio { Percent }
-import ./schedule { MinuteOfDay, Minutes, ValveId, Version, Watering }
+import ./schedule { MinuteOfDay, Minutes, Start, ValveId, Version, Watering }
 
 // This keeps the simulated clock well inside the range of a Duration.
 const max_time = 10_000 * 365 * 24h
+const last_start_day = 3_650_000
 
 // These keep a slip in a size from taking all the memory.
 const max_valves = 1_000_000
@@ -27,7 +28,7 @@ pub type Command =
   | crashes(Period?)
   | downtime(Period)
   | tears(Percent)
-  | load(ValveId, Version, List<Water>)
+  | load(ValveId, Version, List<Water>, Start)
   | off(Valves)
   | on(Valves)
   | cut(ValveId, ValveId)
@@ -47,7 +48,7 @@ pub spec fn Script.is_within_limits(self) -> Bool {
 }
 
 spec fn Command.is_within_limit(self, valve_count: Int) -> Bool {
-  if self is :load(_, _, waters) { valve_count * watering_count(waters) <= 25_000_000 }
+  if self is :load(_, _, waters, _) { valve_count * watering_count(waters) <= 25_000_000 }
 }
 
 spec fn watering_count(waters: [Water]) -> Int {
@@ -80,6 +81,7 @@ pub table Problem | message: Str {
   bad_period      | "expected a time such as 300ms, 90s or 1h30m, in whole milliseconds above 0"
   too_long        | "the simulated clock only runs for 10,000 years"
   bad_version     | "expected a schedule number of 1 or more"
+  bad_day         | "expected a day from 1 to 3,650,000"
   bad_start       | "expected a time of day from 00:00 to 23:59"
   bad_minutes     | "a watering lasts a whole number of minutes, from 1m to 24h"
   never_loaded    | "no `load` comes after this `water`"
@@ -191,7 +193,10 @@ fn Reader.command(edit self, words: [Str]) -> Command {
     ["crashes", "every", uptime] => :crashes(parse_period(uptime))
     ["downtime", average] => :downtime(parse_period(average))
     ["tears", chance] => :tears(parse_percent(chance))
-    ["load", version, "at", valve] => :load(@valve(valve), parse_version(version), @take_draft())
+    ["load", version, "at", valve] =>
+      :load(@valve(valve), parse_version(version), @take_draft(), 0s)
+    ["load", version, "at", valve, "from", "day", day, start] =>
+      :load(@valve(valve), parse_version(version), @take_draft(), parse_from(day, start))
     ["off", valves] => :off(@valves(valves))
     ["on", valves] => :on(@valves(valves))
     ["cut", a, b] => :cut(@valve(a), @other_valve(b, a))
@@ -243,6 +248,12 @@ fn parse_period(word: Str) -> Period {
 fn parse_version(word: Str) -> Version {
   if word.to_int() is some(number) and number >= 1 { return number }
   fail Problem.bad_version
+}
+
+fn parse_from(day: Str, time_of_day: Str) -> Start {
+  number = day.to_u64() else fail Problem.bad_day
+  if not 1 <= number <= last_start_day { fail Problem.bad_day }
+  (Int(number) - 1) * 24h + parse_start(time_of_day) * 1m
 }
 
 fn parse_start(word: Str) -> MinuteOfDay {

@@ -14,6 +14,7 @@ test "every command is read" {
     water 6 23:59 24h
     load 7 at 4
     load 8 at 4
+    load 9 at 4 from day 3 6:05
     off 2-3
     on 2
     cut 1 2
@@ -32,11 +33,17 @@ test "every command is read" {
     :crashes(none),
     :downtime(90m),
     :tears(100),
-    :load(4, 7, [
-      Water { valves: Valves { first: 1, last: 2 }, start: 365, minutes: 30 },
-      Water { valves: Valves { first: 6, last: 6 }, start: 1439, minutes: 1440 },
-    ]),
-    :load(4, 8, []),
+    :load(
+      4,
+      7,
+      [
+        Water { valves: Valves { first: 1, last: 2 }, start: 365, minutes: 30 },
+        Water { valves: Valves { first: 6, last: 6 }, start: 1439, minutes: 1440 },
+      ],
+      0s,
+    ),
+    :load(4, 8, [], 0s),
+    :load(4, 9, [], 54h + 5m),
     :off(Valves { first: 2, last: 3 }),
     :on(Valves { first: 2, last: 2 }),
     :cut(1, 2),
@@ -46,7 +53,7 @@ test "every command is read" {
     :show,
   ]
 
-  :load(_, _, waters) = script.commands[7] else panic("the eighth command is a load")
+  :load(_, _, waters, _) = script.commands[7] else panic("the eighth command is a load")
   expect waterings_in(waters) == [
     Watering { valve: 1, start: 365, minutes: 30 },
     Watering { valve: 2, start: 365, minutes: 30 },
@@ -104,6 +111,24 @@ test mistake_in {
   "farm 2 2\nwater 1 06:00 90s"           => (2, :bad_minutes)
   "farm 2 2\nwater 1 06:00 25h"           => (2, :bad_minutes)
   "farm 2 2\nwater 1 06:00 5m\nsettle 1h" => (2, :never_loaded)
+}
+
+fn problem_with_load(ending: Str) -> Problem? { mistake_in("farm 2 1\nload 1 at 1 {ending}")?.1 }
+
+test problem_with_load {
+  "from day 1 00:00"                    => none
+  "from day 3650000 23:59"              => none
+  "from day 0 06:00"                    => :bad_day
+  "from day 3650001 00:00"              => :bad_day
+  "from day -1 00:00"                   => :bad_day
+  "from day 99999999999999999999 00:00" => :bad_day
+  "from day 2 24:00"                    => :bad_start
+  "from day 2 06:00:00"                 => :bad_start
+  "from"                                => :unknown_command
+  "from day 2"                          => :unknown_command
+  "from 2 06:00"                        => :unknown_command
+  "from week 2 06:00"                   => :unknown_command
+  "from day 2 06:00 sharp"              => :unknown_command
 }
 
 test "a schedule may be exactly at its limit, and each one is counted by itself" {
