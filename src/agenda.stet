@@ -40,8 +40,13 @@ pub fn Holding.merged(self, other: Holding) -> Holding {
 
 type Side = Int where 0 <= it <= 1
 
-// `now` is the latest time that it has been told.
-pub type Agenda { stores: [Store; 2], active: Side, pub readonly now: Duration }
+pub type Agenda {
+  pub readonly holding: Holding,  // Every message needs this, so it isn't looked up each time.
+  pub readonly now: Duration,     // This is the latest time that it has been told.
+  active: Side,
+  stores: [Store; 2],
+}
+  claim @holding == holding_of(@stores, @active)
 
 // Starts from whatever the flash holds, even if the power failed in a write or a start has passed.
 pub fn Agenda.open(take saved: Saved, now: Duration) -> Agenda {
@@ -50,7 +55,7 @@ pub fn Agenda.open(take saved: Saved, now: Duration) -> Agenda {
   side = if stores[0].held.label.start <= now { 0 } else { 1 }
   if stores[side].held.label.start > now { panic("one store has the schedule that was running") }
   active = side_to_run(stores, side, now)
-  Agenda { stores, active, now }
+  Agenda { holding: holding_of(stores, active), now, active, stores }
 }
 
 // The other store takes over if its schedule is newer and has started.
@@ -59,36 +64,36 @@ fn side_to_run(stores: [Store; 2], active: Side, now: Duration) -> Side {
   if other.start <= now and stores[active].wants(other) { 1 - active } else { active }
 }
 
+// A schedule in the other store that isn't newer has had its day, or was dropped.
+fn holding_of(stores: [Store; 2], active: Side) -> Holding {
+  (running, other) = (stores[active].held.label, stores[1 - active].held.label)
+  Holding { running, waiting: if other.is_newer_than(running) { other } else { none } }
+}
+
 pub fn Agenda.saved(self) -> Saved { Saved { chips: [@stores[0].flash, @stores[1].flash] } }
 
 pub fn Agenda.running(self) -> read Schedule { @stores[@active].held }
 
-// A schedule in the other store that isn't newer has had its day, or was dropped.
 pub fn Agenda.waiting(self) -> read Schedule? {
-  other = @stores[1 - @active].held
-  if @stores[@active].wants(other.label) { other } else { none }
-}
-
-pub fn Agenda.holding(self) -> Holding {
-  Holding { running: @running().label, waiting: @waiting()?.label }
+  if @holding.waiting is none { none } else { @stores[1 - @active].held }
 }
 
 // Returns the running or the waiting schedule, whichever has that label.
 pub fn Agenda.find(self, label: Label) -> read Schedule? {
-  if label == @running().label { return @running() }
-  waiting = try @waiting()
-  if label == waiting.label { waiting } else { none }
+  if label == @holding.running { return @running() }
+  if @holding.waiting == label { @waiting() } else { none }
 }
 
 // Lets time pass. The waiting schedule runs if its start has come.
 pub fn Agenda.advance(edit self, now: Duration) {
-  if now <= @now { return }
-  active = side_to_run(@stores, @active, now)
-  @now = now
-  @active = active
+  @now = max(@now, now)
+  if @holding.waiting is some(next) and next.start <= now {
+    @holding = Holding { running: next }
+    @active = 1 - @active
+  }
 }
 
-pub fn Agenda.wants(self, label: Label) -> Bool { @holding().would_take(label, @now) }
+pub fn Agenda.wants(self, label: Label) -> Bool { @holding.would_take(label, @now) }
 
 // Returns the store that a wanted schedule is saved in. One that has started replaces the running
 // schedule, unless it was partly saved in the other store and can be finished there.
@@ -118,7 +123,7 @@ pub spec fn Agenda.is_ready_for(self, next: Schedule) -> Bool {
 // This is `before` with one more piece of `next`, unless that piece made it whole.
 pub spec fn Agenda.has_gained(self, before: Agenda, next: Schedule, piece: Piece) -> Bool {
   @find(next.label) == next
-    or (@holding() == before.holding()
+    or (@holding == before.holding
       and @is_ready_for(next)
       and @has(next.label, piece.index)
       and every index in 0..next.label.piece_count {
@@ -141,6 +146,7 @@ pub fn Agenda.add(edit self, piece: Piece) -> Bool {
   side = @side_for(piece.label)
   is_saved = @stores[side].add(piece)
   @active = side_to_run(@stores, @active, @now)
+  @holding = holding_of(@stores, @active)
   is_saved
 }
 
@@ -150,5 +156,6 @@ pub fn Agenda.install(edit self, schedule: Schedule) -> Bool {
   side = @side_for(schedule.label)
   is_saved = @stores[side].install(schedule)
   @active = side_to_run(@stores, @active, @now)
+  @holding = holding_of(@stores, @active)
   is_saved
 }

@@ -189,7 +189,7 @@ fn Mesh.deliver(edit self, id: ValveId, from: ValveId, message: Message) {
     torn = power_cut.tear_chips(before, valve.agenda.saved(), edit @rng)
 
     // The piece may have been the last one, and saved just in time.
-    @nodes[id - 1].held = Agenda.open(torn, @now).holding()
+    @nodes[id - 1].held = Agenda.open(torn, @now).holding
     @crash(id, torn)
   } else {
     @follow_up(id)

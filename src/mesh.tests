@@ -473,7 +473,7 @@ test "whatever happens, the newest schedule ends up everywhere and the farm goes
 }
 
 fn Mesh.labels_in_flash(self) -> List<Holding> {
-  @nodes.map(node => Agenda.open(node.saved(), @now).holding())
+  @nodes.map(node => Agenda.open(node.saved(), @now).holding)
 }
 
 // A slow model of `behind`, which reads the flash and passes each label on a hop at a time.

@@ -49,7 +49,7 @@ pub type Valve {
 }
   // Whatever it hears, a valve never goes back to an older schedule.
   claim every method {
-    not (old @agenda.holding()).running.is_newer_than(@agenda.holding().running)
+    not (old @agenda.holding).running.is_newer_than(@agenda.holding.running)
   }
 
 // The flash is all that a valve has left after a crash.
@@ -62,7 +62,7 @@ pub fn Valve.boot(id: ValveId, take saved: Saved, now: Duration, take rng: Rng) 
   Valve { id, agenda: Agenda.open(saved, now), timer, rng }
 }
 
-pub fn Valve.holding(self) -> Holding { @agenda.holding() }
+pub fn Valve.holding(self) -> Holding { @agenda.holding }
 
 pub fn Valve.is_open(self, minute: MinuteOfDay) -> Bool { @agenda.running().opens(@id, minute) }
 
@@ -154,9 +154,9 @@ pub fn Valve.receive(edit self, now: Duration, from: ValveId, message: Message) 
 
 // A start is no news, since every neighbor that agreed has the same one. So the timer goes on.
 fn Valve.advance(edit self, now: Duration) {
-  was = @holding()
+  was_waiting = @holding().waiting is not none
   @agenda.advance(now)
-  if @holding() != was { @drop_stale_work() }
+  if was_waiting and @holding().waiting is none { @drop_stale_work() }
 }
 
 // A schedule whose start has come is fetched first, so that a long one for next week doesn't hold
@@ -232,7 +232,7 @@ pub fn Valve.due_at(self) -> Duration {
   var at = @timer.due_at()
   if @fetch is some(fetch) { at = min(at, fetch.ask_at) }
   if not @owed.is_empty() { at = min(at, @send_at) }
-  if @agenda.waiting() is some(next) { at = min(at, next.label.start) }
+  if @holding().waiting is some(next) { at = min(at, next.start) }
   at
 }
 
