@@ -29,6 +29,19 @@ pub fn Holding.would_take(self, label: Label, now: Duration) -> Bool {
   label.is_newer_than(@rival(label.start, now))
 }
 
+// One for later replaces the waiting one. One that has started runs, and drops a lower waiting one.
+pub spec fn Holding.after_taking(self, label: Label, now: Duration) -> Holding {
+  if label.start > now { return Holding { running: @running, waiting: label } }
+  stays = @waiting is some(next) and next.is_newer_than(label)
+  Holding { running: label, waiting: if stays { @waiting } else { none } }
+}
+
+// It runs nothing older than `earlier` did, and still has the waiting schedule or a newer one.
+spec fn Holding.is_no_older_than(self, earlier: Holding) -> Bool {
+  not earlier.running.is_newer_than(@running)
+    and if earlier.waiting is some(next) { not next.is_newer_than(@waiting else @running) }
+}
+
 // Returns what two valves have once each has taken what it would from the other.
 pub fn Holding.merged(self, other: Holding) -> Holding {
   running = if other.running.is_newer_than(@running) { other.running } else { @running }
@@ -48,8 +61,52 @@ pub type Agenda {
 }
   claim @holding == holding_of(@stores, @active)
 
+  // No schedule runs before its start, and none is still waiting at it.
+  claim @stores[@active].held.label.start <= @now
+  claim if @holding.waiting is some(next) { @now < next.start }
+
+  // The running schedule never goes back, and no call writes to the bank that either one was in.
+  claim every method {
+    not (old @holding).running.is_newer_than(@holding.running)
+      and every side in 0..2 { (old @stores)[side].is_intact_in(@stores[side].flash) }
+  }
+
+// With the claims above, these two cover a power cut at any point in any write, and of any length.
+// Here the spare banks may hold anything but a whole newer schedule, and nothing is lost or gained.
+pub proof fn a_crash_costs_neither_schedule(agenda: Agenda, torn: Saved, later: Duration) {
+  require later >= agenda.now
+  require every side in 0..2 { agenda.stores[side].is_intact_in(torn.chips[side]) }
+  require every side in 0..2 { agenda.stores[side].has_nothing_newer_in(torn.chips[side]) }
+
+  claim if Agenda.open(torn, later) returns restarted {
+    restarted.holding == agenda.holding.at(later)
+  }
+
+  store.a_crash_changes_nothing(agenda.stores[0], torn.chips[0])
+  store.a_crash_changes_nothing(agenda.stores[1], torn.chips[1])
+}
+
+// Here a spare may be whole too, as when the last piece was saved just in time. On the running
+// schedule's chip it has to have started, since no other kind is written there.
+pub proof fn a_crash_never_goes_back(agenda: Agenda, torn: Saved, later: Duration) {
+  require later >= agenda.now
+  require every side in 0..2 { agenda.stores[side].is_intact_in(torn.chips[side]) }
+  require Store.open(torn.chips[agenda.active]).held.label.start <= later
+
+  claim if Agenda.open(torn, later) returns restarted {
+    restarted.holding.is_no_older_than(agenda.holding)
+  }
+
+  store.a_crash_never_goes_back(agenda.stores[0], torn.chips[0])
+  store.a_crash_never_goes_back(agenda.stores[1], torn.chips[1])
+}
+
 // Starts from whatever the flash holds, even if the power failed in a write or a start has passed.
 pub fn Agenda.open(take saved: Saved, now: Duration) -> Agenda {
+  claim result.now == now
+  claim result.stores[0].held.label == Store.open((old saved).chips[0]).held.label
+  claim result.stores[1].held.label == Store.open((old saved).chips[1]).held.label
+
   first = Store.open(replace(edit saved.chips[0], Flash {}))
   stores = [first, Store.open(replace(edit saved.chips[1], Flash {}))]
   side = if stores[0].held.label.start <= now { 0 } else { 1 }
@@ -72,7 +129,11 @@ fn holding_of(stores: [Store; 2], active: Side) -> Holding {
 
 pub fn Agenda.saved(self) -> Saved { Saved { chips: [@stores[0].flash, @stores[1].flash] } }
 
-pub fn Agenda.running(self) -> read Schedule { @stores[@active].held }
+pub fn Agenda.running(self) -> read Schedule {
+  claim result.label == @holding.running and result.label.start <= @now
+
+  @stores[@active].held
+}
 
 pub fn Agenda.waiting(self) -> read Schedule? {
   if @holding.waiting is none { none } else { @stores[1 - @active].held }
@@ -86,6 +147,9 @@ pub fn Agenda.find(self, label: Label) -> read Schedule? {
 
 // Lets time pass. The waiting schedule runs if its start has come.
 pub fn Agenda.advance(edit self, now: Duration) {
+  claim @holding == (old @holding).at(now) and @now == max(old @now, now)
+  claim @is_saved_like(old self)
+
   @now = max(@now, now)
   if @holding.waiting is some(next) and next.start <= now {
     @holding = Holding { running: next }
@@ -131,17 +195,32 @@ pub spec fn Agenda.has_gained(self, before: Agenda, next: Schedule, piece: Piece
       })
 }
 
+pub spec fn Agenda.has_same_pieces(self, other: Agenda, label: Label) -> Bool {
+  @is_saved_like(other) and @side_for(label) == other.side_for(label)
+}
+
 // Only the time differs.
 pub spec fn Agenda.is_saved_like(self, other: Agenda) -> Bool { identical(@stores, other.stores) }
 
 // Returns the indexes of the first few pieces that haven't been saved yet.
 pub fn Agenda.missing(self, label: Label, at_most: Size) -> List<Size> {
+  claim every index in result { index < label.piece_count and not @has(label, index) }
+  claim if @wants(label) and at_most > 0 { result.size > 0 }
+
   @stores[@side_for(label)].missing(label, at_most)
 }
 
 // Saves a piece of a wanted schedule, which runs or waits if it's now whole. Returns false if the
 // piece was of no use.
 pub fn Agenda.add(edit self, piece: Piece) -> Bool {
+  claim @now == old @now
+  claim if not result { identical(self, old self) }
+  claim @holding == old @holding
+    or (old @wants(piece.label) and @holding == (old @holding).after_taking(piece.label, @now))
+  claim every next: Schedule {
+    if old @is_ready_for(next) and next.has(piece) { @has_gained(old self, next, piece) }
+  }
+
   if not @wants(piece.label) { return false }
   side = @side_for(piece.label)
   is_saved = @stores[side].add(piece)
@@ -152,6 +231,14 @@ pub fn Agenda.add(edit self, piece: Piece) -> Bool {
 
 // Saves a whole schedule, which then runs or waits. Returns false unless it's wanted.
 pub fn Agenda.install(edit self, schedule: Schedule) -> Bool {
+  claim @now == old @now and result == old @wants(schedule.label)
+  claim if result {
+    @find(schedule.label) == schedule
+      and @holding == (old @holding).after_taking(schedule.label, @now)
+  } else {
+    identical(self, old self)
+  }
+
   if not @wants(schedule.label) { return false }
   side = @side_for(schedule.label)
   is_saved = @stores[side].install(schedule)

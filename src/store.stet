@@ -12,6 +12,8 @@ pub type Store { pub readonly held: Schedule, pub readonly flash: Flash, active:
   // A schedule is saved, and passes the check, before it's held.
   claim @flash.banks[@active].schedule() == @held or @held == Schedule.blank()
 
+  claim not Schedule.blank().label.is_newer_than(@held.label)
+
   // No newer schedule is left lying whole in the flash, so there's always a piece to ask for.
   claim every side in 0..2 { not @flash.banks[side].is_full_of_newer_than(@held.label) }
 
@@ -21,18 +23,37 @@ pub type Store { pub readonly held: Schedule, pub readonly flash: Flash, active:
       and identical(@flash.banks[old @active], (old @flash).banks[old @active])
   }
 
+// The bank with the held schedule is unchanged in that flash.
+pub spec fn Store.is_intact_in(self, torn: Flash) -> Bool {
+  identical(torn.banks[@active], @flash.banks[@active])
+}
+
 // With the claims above, this covers a power cut at any point in any write, since it lets the spare
 // bank hold anything at all.
 pub proof fn a_crash_never_goes_back(store: Store, torn: Flash) {
-  require identical(torn.banks[store.active], store.flash.banks[store.active])
+  require store.is_intact_in(torn)
 
   claim not store.held.label.is_newer_than(Store.open(torn).held.label)
   claim Store.open(torn).held.label.version >= store.held.label.version
 }
 
+pub spec fn Store.has_nothing_newer_in(self, torn: Flash) -> Bool {
+  every side in 0..2 {
+    if torn.banks[side].schedule() is some(whole) { not @wants(whole.label) }
+  }
+}
+
+// Unless the spare bank is left with a whole newer schedule, it restarts with the same one.
+pub proof fn a_crash_changes_nothing(store: Store, torn: Flash) {
+  require store.is_intact_in(torn) and store.has_nothing_newer_in(torn)
+
+  claim Store.open(torn).held.label == store.held.label
+
+  a_crash_never_goes_back(store, torn)
+}
+
 // Starts from whatever the flash holds, even if the power failed in the middle of a write.
 pub fn Store.open(take flash: Flash) -> Store {
-  claim not Schedule.blank().label.is_newer_than(result.held.label)
   claim every side in 0..2 {
     if (old flash).banks[side].schedule() is some(saved) { not result.wants(saved.label) }
   }

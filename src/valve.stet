@@ -72,12 +72,19 @@ pub fn Valve.would_load(self, now: Duration, version: Version, start: Start) -> 
 
 // Takes a schedule from the farmer. Returns false unless its number is above the one to beat.
 pub fn Valve.load(edit self, now: Duration, schedule: Schedule) -> Bool {
-  claim result
-    == (schedule.label.version > (old @holding()).rival(schedule.label.start, @agenda.now).version)
+  spec was = (old @holding()).at(now)
+  claim @agenda.now == max(old @agenda.now, now)
+  claim if schedule.label.start > @agenda.now and was.waiting is some(waiting) {
+    result == (schedule.label.version > waiting.version)
+  } else {
+    result == (schedule.label.version > was.running.version)
+  }
+
   claim if result {
     @agenda.find(schedule.label) == schedule
+      and @holding() == was.after_taking(schedule.label, @agenda.now)
   } else {
-    @agenda.is_saved_like(old @agenda)
+    @agenda.is_saved_like(old @agenda) and @holding() == was
   }
 
   claim if old @timer.has_begun_by(now) { @timer.has_begun_by(now) }
@@ -98,16 +105,24 @@ pub fn Valve.load(edit self, now: Duration, schedule: Schedule) -> Bool {
 }
 
 pub fn Valve.receive(edit self, now: Duration, from: ValveId, message: Message) {
-  // Each piece of a newer schedule is kept, until the last one makes it switch.
-  claim every next: Schedule {
-    if old @is_ready_for(next)
-        and leaves_room_for(message, next, old @holding(), now)
-        and old @is_steady_until(next, now) {
-      (@agenda.find(next.label) == next or @is_ready_for(next))
+  // Only a start, or a whole schedule that it would take, changes what it runs and what waits.
+  spec was = (old @holding()).at(now)
+  claim @agenda.now == max(old @agenda.now, now)
+  claim @holding() == was
+    or (message is :piece(piece)
+      and was.would_take(piece.label, @agenda.now)
+      and @holding() == was.after_taking(piece.label, @agenda.now))
+
+  // Each piece of a wanted schedule is kept, until the last one makes it whole.
+  claim every next: Schedule, until: Duration {
+    if old @is_ready_for(next, until)
+        and now <= until
+        and leaves_room_for(message, next, old @holding(), until) {
+      (@agenda.find(next.label) == next or (@is_ready_for(next, until) and @holding() == was))
         and if message is :piece(piece) and next.has(piece) {
           @agenda.has_gained(old @agenda, next, piece)
         } else {
-          @agenda.is_saved_like(old @agenda)
+          @agenda.has_same_pieces(old @agenda, next.label)
         }
     }
   }
@@ -117,19 +132,18 @@ pub fn Valve.receive(edit self, now: Duration, from: ValveId, message: Message) 
   // A different version or a new schedule sets a deadline to speak, and only agreement can put it
   // off.
   claim every ally: ValveId {
-    if not message.agrees_with((old @holding()).at(now), @agenda.now)
-        and old @timer.has_begun_by(now) {
+    if not message.agrees_with(was, @agenda.now) and old @timer.has_begun_by(now) {
       @timer.will_speak_by(now + 2s, ally)
     }
   }
 
   claim every ally: ValveId {
-    if @holding() != (old @holding()).at(now) { @timer.will_speak_by(now + 1s, ally) }
+    if @holding() != was { @timer.will_speak_by(now + 1s, ally) }
   }
 
   claim every deadline: Duration, ally: ValveId {
     if old @timer.will_speak_by(deadline, ally)
-        and @holding() == (old @holding()).at(now)
+        and @holding() == was
         and (not @is_echo(message) or from == ally) {
       @timer.will_speak_by(deadline, ally)
     }
@@ -167,7 +181,7 @@ fn goes_before(a: Label, b: Label, now: Duration) -> Bool {
 
 fn Valve.hear_holder(edit self, now: Duration, holder: ValveId, label: Label) {
   // Any word from a holder of the schedule that goes first renews the valve's patience.
-  claim if @agenda.wants(label) and not (old self).is_fetching_before(label) {
+  claim if @agenda.wants(label) and not (old self).is_fetching_before(label, @agenda.now) {
     @fetch is some(fetch)
       and fetch.label == label
       and fetch.holder == holder
@@ -229,6 +243,8 @@ fn ask_wait(edit rng: Rng) -> Duration { rng.between(min_ask_wait_ms, max_ask_wa
 
 // Returns when `wake` should next be called. Any other call may change it.
 pub fn Valve.due_at(self) -> Duration {
+  claim if @holding().waiting is some(next) { result <= next.start }
+
   var at = @timer.due_at()
   if @fetch is some(fetch) { at = min(at, fetch.ask_at) }
   if not @owed.is_empty() { at = min(at, @send_at) }
@@ -248,6 +264,8 @@ pub fn Valve.wake(edit self, now: Duration) -> List<Message> {
     }
   }
 
+  // The waiting schedule starts if it's time, and nothing is written.
+  claim @holding() == (old @holding()).at(now) and @agenda.now == max(old @agenda.now, now)
   claim @agenda.is_saved_like(old @agenda)
   claim if @fetch is some(fetch) { (old @fetch) is some(was) and fetch.label == was.label }
   claim if old @timer.has_begun_by(now) { @timer.has_begun_by(now) }

@@ -137,6 +137,7 @@ test "between the pieces, a valve may hear other things and even give up asking"
     ]
       + List.filled_by(30, second => Event.wake(second * 1s))
       + [:hear(1h, 7, :piece(next.pieces[0]))],
+    until: 1h,
   )
 }
 

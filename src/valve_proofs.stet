@@ -10,18 +10,18 @@ spec fn Event.time(self) -> Duration {
   }
 }
 
-// The valve wants this schedule, has saved no wrong piece of it, and isn't fetching another first.
-spec fn Valve.is_ready_for(self, next: Schedule) -> Bool {
-  @agenda.is_ready_for(next) and not @is_fetching_before(next.label)
+// The valve wants this schedule, and has saved no wrong piece of it. Up to that time, neither it
+// nor the waiting one starts, and what the valve is fetching doesn't go before it.
+spec fn Valve.is_ready_for(self, next: Schedule, until: Duration) -> Bool {
+  @agenda.is_ready_for(next)
+    and @agenda.now <= until
+    and not @agenda.now < next.label.start <= until
+    and @holding().at(until) == @holding()
+    and not @is_fetching_before(next.label, until)
 }
 
-spec fn Valve.is_fetching_before(self, label: Label) -> Bool {
-  @fetch is some(fetch) and goes_before(fetch.label, label, @agenda.now)
-}
-
-// Neither the waiting schedule nor `next` starts between the last call and then.
-spec fn Valve.is_steady_until(self, next: Schedule, now: Duration) -> Bool {
-  @holding().at(now) == @holding() and (next.label.start <= @agenda.now or now < next.label.start)
+spec fn Valve.is_fetching_before(self, label: Label, now: Duration) -> Bool {
+  @fetch is some(fetch) and goes_before(fetch.label, label, now)
 }
 
 // The message announces the valve's own schedules.
@@ -30,26 +30,36 @@ fn Valve.is_echo(self, message: Message) -> Bool {
 }
 
 // The message is a true piece of `next`, or else can't take the valve on to another schedule.
-spec fn leaves_room_for(message: Message, next: Schedule, own: Holding, now: Duration) -> Bool {
+spec fn leaves_room_for(message: Message, next: Schedule, own: Holding, until: Duration) -> Bool {
   match message {
-    :announce(holding) => not goes_before(holding.running, next.label, now)
-      and if holding.waiting is some(label) { not goes_before(label, next.label, now) }
+    :announce(heard) => not distracts(heard.running, next, own, until)
+      and if heard.waiting is some(label) { not distracts(label, next, own, until) }
     :request(_) => true
-    :piece(piece) => next.has(piece) or not own.would_take(piece.label, now)
+    :piece(piece) => next.has(piece) or not own.would_take(piece.label, until)
   }
+}
+
+spec fn distracts(label: Label, next: Schedule, own: Holding, until: Duration) -> Bool {
+  own.would_take(label, until) and goes_before(label, next.label, until)
 }
 
 spec fn Event.brings(self, piece: Piece) -> Bool {
   self is :hear(_, _, :piece(heard)) and heard == piece
 }
 
-// Rule 4: a valve that's sent every piece that it lacks of a newer schedule switches to it.
-pub fn switches_once_sent_every_piece(take valve: Valve, next: Schedule, events: [Event]) -> Bool {
-  proved require valve.is_ready_for(next)
+// Rule 4: a valve that's sent every piece that it lacks of a schedule that it would take ends up
+// with it, running or waiting.
+pub fn switches_once_sent_every_piece(
+  take valve: Valve,
+  next: Schedule,
+  events: [Event],
+  until: Duration,
+) -> Bool {
+  proved require valve.is_ready_for(next, until)
   proved require every event in events {
-    valve.is_steady_until(next, event.time())
-      and if event is :hear(now, _, message) {
-        leaves_room_for(message, next, valve.holding(), now)
+    event.time() <= until
+      and if event is :hear(_, _, message) {
+        leaves_room_for(message, next, valve.holding(), until)
       }
   }
 
@@ -61,18 +71,26 @@ pub fn switches_once_sent_every_piece(take valve: Valve, next: Schedule, events:
 
   spec before = valve.holding()
   for at, event in events {
-    invariant valve.is_ready_for(next) and valve.holding() == before
+    invariant valve.is_ready_for(next, until) and valve.holding() == before
     invariant every index, piece in next.pieces {
       valve.agenda.has(next.label, index)
         or any later in at..events.size { events[later].brings(piece) }
     }
 
+    spec was = valve.agenda
     match event {
       :hear(now, from, message) => valve.receive(now, from, message)
       :wake(now) => _ = valve.wake(now)
     }
 
     if valve.agenda.find(next.label) == next { return true }
+    prove every index in 0..next.label.piece_count {
+      if was.has(next.label, index) { valve.agenda.has(next.label, index) }
+    }
+
+    prove every index, piece in next.pieces {
+      if event.brings(piece) { valve.agenda.has(next.label, index) }
+    }
   }
 
   proof agenda.a_piece_is_missing(valve.agenda, next.label)
@@ -118,12 +136,13 @@ pub fn speaks_up_quickly(take valve: Valve, first: Heard, later: [Heard], ally: 
 
 // Rule 5: a valve that has nothing to fetch or send, and hears only announcements of its own
 // version, says nothing but one announcement in a round. Each round is twice as long as the last,
-// up to 1,024 s.
+// up to 1,024 s. That's so while a schedule waits, and through its start.
 pub fn quiets_down(take valve: Valve, events: [Event]) -> Bool {
   proved require valve.fetch is none and valve.owed.is_empty() and valve.timer.is_calm()
   proved require every event in events {
     match event {
-      :hear(_, _, message) => message == :announce(valve.holding())
+      :hear(now, _, message) =>
+        message == :announce(valve.holding()) or message == :announce(valve.holding().at(now))
       :wake(now) => now <= trickle.end_of_time
     }
   }
