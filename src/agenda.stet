@@ -83,6 +83,8 @@ pub proof fn a_crash_costs_neither_schedule(agenda: Agenda, torn: Saved, later: 
   }
 
   store.a_crash_changes_nothing(agenda.stores[0], torn.chips[0])
+
+  // The same goes for the second chip, though the prover can find that by itself.
   store.a_crash_changes_nothing(agenda.stores[1], torn.chips[1])
 }
 

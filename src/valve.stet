@@ -150,6 +150,16 @@ pub fn Valve.receive(edit self, now: Duration, from: ValveId, message: Message) 
   }
 
   @advance(now)
+
+  // If nothing starts, time alone leaves it ready. This makes the proof quicker.
+  prove every next: Schedule, until: Duration {
+    if old @is_ready_for(next, until) and now <= until {
+      @is_ready_for(next, until)
+        and @holding() == old @holding()
+        and @agenda.has_same_pieces(old @agenda, next.label)
+    }
+  }
+
   agrees = message.agrees_with(@holding(), @agenda.now)
   if not agrees { @timer.hear_different(now, edit @rng) }
   match message {

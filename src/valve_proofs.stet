@@ -87,10 +87,6 @@ pub fn switches_once_sent_every_piece(
     prove every index in 0..next.label.piece_count {
       if was.has(next.label, index) { valve.agenda.has(next.label, index) }
     }
-
-    prove every index, piece in next.pieces {
-      if event.brings(piece) { valve.agenda.has(next.label, index) }
-    }
   }
 
   proof agenda.a_piece_is_missing(valve.agenda, next.label)
