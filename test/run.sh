@@ -27,3 +27,25 @@ END
 test "$(grep -cE '^( +1){32}$' out)" = 32
 announcements=$(sed -n 's/.* ran 1d: \(.*\) announcements, 0 requests, 0 pieces$/\1/p' out | tr -d ,)
 test "$announcements" -le $((1024 * 86))
+
+# Two schedules cross the same farm, and the one that waits starts everywhere with no radio.
+"$PROGRAM" > out <<'END'
+farm 32 32
+loss 30%
+crashes every 1h
+tears 1%
+water 1-1024 00:00 30m
+load 10 at 1 from day 2 00:00
+water 1-1024 12:00 30m
+load 5 at 1024
+run 6h
+crashes never
+loss 100%
+run 17h59m59s999ms
+show
+run 1ms
+show
+END
+
+test "$(grep -cE '^( +5>10){32}$' out)" = 32
+test "$(tail -n 32 out | grep -cE '^( +10\*){32}$')" = 32
