@@ -24,7 +24,7 @@ None.
 - A valve stops asking after 20 unanswered requests, until it hears a holder again.
 - An older schedule may overwrite saved pieces of the newest, once its holder has gone silent for
   those 20 requests. So holders of two long schedules that come and go by turns undo each other's
-  work. One that's fetched after its start and one that's still to start are saved apart.
+  work. One that's first heard of after its start and one that's still to start are saved apart.
 - A valve fetches one schedule at a time. One whose start has come goes first, whatever its number.
 - A schedule's saved pieces still count when its own start comes. But if the waiting schedule starts
   while its replacement is arriving ahead of time, the replacement is fetched afresh.
