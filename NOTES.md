@@ -1,7 +1,10 @@
 # Notes
 
 ## Open questions about the spec
-None.
+- How should `like 2` count towards the limit on waterings, if several earlier loads are numbered 2?
+  Which one is taken can depend on the radio, and rule 8 needs the answer before anything is
+  simulated. So the largest counts. If that one turns out to be refused, a script can be too large
+  with `like`, though it would fit if it were typed out.
 
 ## Rules that must always hold
 1. No valve waters by a schedule that has only partly arrived, or by pieces of different schedules.
@@ -16,6 +19,8 @@ None.
 8. A script beyond a limit is refused before anything is simulated.
 9. No valve waters by a schedule before its start, and a valve that has it waiting changes over
    exactly at that start.
+10. A schedule loaded with `like` spreads and waters just as if it had been typed out, and the one
+    that it was copied from doesn't change.
 
 ## Other rules
 - A valve starts with schedule 0, which waters nothing.
@@ -31,7 +36,8 @@ None.
 - A start sets off no chatter: valves that agreed before it still agree.
 - A waiting schedule that was replaced or dropped doesn't start at that valve, even after a crash.
 - A valve that never stays up for half a second says nothing.
-- A load restarts a valve that has crashed, even if it's then refused. A load is never torn.
+- A load restarts a valve that has crashed, even if it's then refused, and even if that's because its
+  `like` names no schedule. A load is never torn.
 - A load that's refused still takes the waterings before it, so the next `load` doesn't get them.
 - A schedule only counts as reachable while some valve holds all of it. If its last holder dies
   halfway, the others settle on the newest one that they can get.
@@ -46,5 +52,8 @@ None.
   valve without power doesn't water. One that switches schedules follows the new one at once.
 - The simulated clock runs for 10,000 years. The whole of a `settle`'s limit counts towards that.
 - A schedule counts towards the limit on waterings even if its load would be refused, or never comes.
+- The waterings that `like` copies count towards that limit, and pass it at the `load` line.
+- A later `like` doesn't count a load whose own `like` shows that it can bring no new schedule: one
+  that names its own number, or a number for which no earlier load counts.
 - A `farm` line with too many valves is too large however many digits it has. A `reach` above
   4,294,967,295 is a badly written line.
