@@ -4,8 +4,7 @@ import ./loader { Loader }
 import ./mesh { Crashes, Mesh }
 import ./referee { Breach, Referee }
 import ./report
-import ./schedule { Start, ValveId, Version, Watering }
-import ./script { Command, Script, waterings_in }
+import ./script { Command, Load, Script, waterings_in }
 
 // A `settle` ran out of time.
 pub data Unsettled { behind: Size }
@@ -45,8 +44,7 @@ fn obey(edit mesh: Mesh, edit loader: Loader, command: Command) {
     :crashes(uptime) => mesh.set_crashes(Crashes { ..mesh.crashes, uptime })
     :downtime(downtime) => mesh.set_crashes(Crashes { ..mesh.crashes, downtime })
     :tears(tears) => mesh.set_crashes(Crashes { ..mesh.crashes, tears })
-    :load(id, version, waters, start) =>
-      load(edit mesh, edit loader, id, version, waterings_in(waters), start)
+    :load(line) => load(edit mesh, edit loader, line)
     :off(valves) => for id in valves.first..=valves.last { mesh.switch_off(id) }
     :on(valves) => for id in valves.first..=valves.last { mesh.switch_on(id) }
     :cut(a, b) => mesh.farm.cut(a, b)
@@ -59,15 +57,9 @@ fn obey(edit mesh: Mesh, edit loader: Loader, command: Command) {
 
 fn say(now: Duration, news: Str) { Console.print("{report.clock(now)}  {news}") }
 
-fn load(
-  edit mesh: Mesh,
-  edit loader: Loader,
-  id: ValveId,
-  version: Version,
-  waterings: [Watering],
-  start: Start,
-) {
-  outcome = loader.load(edit mesh, id, version, waterings, start)
+fn load(edit mesh: Mesh, edit loader: Loader, line: Load) {
+  (id, version, start) = (line.valve, line.version, line.start)
+  outcome = loader.load(edit mesh, id, version, waterings_in(line.waters), start)
 
   // This is the schedule that was loaded, or else the one that it had to beat.
   held = mesh.held_by(id).rival(start, mesh.now)

@@ -1,6 +1,6 @@
 import ./radio { Percent, Radio }
 import ./samples { sample }
-import ./schedule { Label }
+import ./schedule { Label, Version }
 import ./script { Valves }
 
 test "each setting changes what it names, and leaves the others alone" {

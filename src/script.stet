@@ -21,6 +21,9 @@ pub data Valves { first: ValveId, last: ValveId } where first <= last
 // memory before it's known to be within the limits.
 pub data Water { valves: Valves, start: MinuteOfDay, minutes: Minutes }
 
+// A `load` line, with the `water` lines since the last one.
+pub data Load { valve: ValveId, version: Version, waters: List<Water> = [], start: Start = 0s }
+
 pub type Command =
   | loss(Percent)
   | repeats(Percent)
@@ -28,7 +31,7 @@ pub type Command =
   | crashes(Period?)
   | downtime(Period)
   | tears(Percent)
-  | load(ValveId, Version, List<Water>, Start)
+  | load(Load)
   | off(Valves)
   | on(Valves)
   | cut(ValveId, ValveId)
@@ -48,7 +51,7 @@ pub spec fn Script.is_within_limits(self) -> Bool {
 }
 
 spec fn Command.is_within_limit(self, valve_count: Int) -> Bool {
-  if self is :load(_, _, waters, _) { valve_count * watering_count(waters) <= 25_000_000 }
+  if self is :load(load) { valve_count * watering_count(load.waters) <= 25_000_000 }
 }
 
 spec fn watering_count(waters: [Water]) -> Int {
@@ -193,10 +196,7 @@ fn Reader.command(edit self, words: [Str]) -> Command {
     ["crashes", "every", uptime] => :crashes(parse_period(uptime))
     ["downtime", average] => :downtime(parse_period(average))
     ["tears", chance] => :tears(parse_percent(chance))
-    ["load", version, "at", valve] =>
-      :load(@valve(valve), parse_version(version), @take_draft(), 0s)
-    ["load", version, "at", valve, "from", "day", day, start] =>
-      :load(@valve(valve), parse_version(version), @take_draft(), parse_from(day, start))
+    ["load", version, "at", valve, ..] => :load(@load(version, valve, words[4..]))
     ["off", valves] => :off(@valves(valves))
     ["on", valves] => :on(@valves(valves))
     ["cut", a, b] => :cut(@valve(a), @other_valve(b, a))
@@ -205,6 +205,21 @@ fn Reader.command(edit self, words: [Str]) -> Command {
     ["settle", limit] => :settle(@spend(limit))
     ["show"] => :show
     else => fail Problem.unknown_command
+  }
+}
+
+fn Reader.load(edit self, version: Str, valve: Str, ending: [Str]) -> Load {
+  from: (Str, Str)? = match ending {
+    [] => none
+    ["from", "day", day, time_of_day] => (day, time_of_day)
+    else => fail Problem.unknown_command
+  }
+
+  Load {
+    valve: @valve(valve),
+    version: parse_version(version),
+    waters: @take_draft(),
+    start: if from is some((day, time_of_day)) { parse_from(day, time_of_day) } else { 0s },
   }
 }
 

@@ -33,17 +33,16 @@ test "every command is read" {
     :crashes(none),
     :downtime(90m),
     :tears(100),
-    :load(
-      4,
-      7,
-      [
+    :load(Load {
+      valve: 4,
+      version: 7,
+      waters: [
         Water { valves: Valves { first: 1, last: 2 }, start: 365, minutes: 30 },
         Water { valves: Valves { first: 6, last: 6 }, start: 1439, minutes: 1440 },
       ],
-      0s,
-    ),
-    :load(4, 8, [], 0s),
-    :load(4, 9, [], 54h + 5m),
+    }),
+    :load(Load { valve: 4, version: 8 }),
+    :load(Load { valve: 4, version: 9, start: 54h + 5m }),
     :off(Valves { first: 2, last: 3 }),
     :on(Valves { first: 2, last: 2 }),
     :cut(1, 2),
@@ -53,8 +52,8 @@ test "every command is read" {
     :show,
   ]
 
-  :load(_, _, waters, _) = script.commands[7] else panic("the eighth command is a load")
-  expect waterings_in(waters) == [
+  :load(load) = script.commands[7] else panic("the eighth command is a load")
+  expect waterings_in(load.waters) == [
     Watering { valve: 1, start: 365, minutes: 30 },
     Watering { valve: 2, start: 365, minutes: 30 },
     Watering { valve: 6, start: 1439, minutes: 1440 },
