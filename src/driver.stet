@@ -59,7 +59,11 @@ fn say(now: Duration, news: Str) { Console.print("{report.clock(now)}  {news}") 
 
 fn load(edit mesh: Mesh, edit loader: Loader, line: Load) {
   (id, version, start) = (line.valve, line.version, line.start)
-  outcome = loader.load(edit mesh, id, version, waterings_in(line.waters), start)
+  typed = waterings_in(line.waters)
+  outcome = match line.like {
+    some(original) => loader.load_like(edit mesh, id, version, original, typed, start)
+    none => loader.load(edit mesh, id, version, typed, start)
+  }
 
   // This is the schedule that was loaded, or else the one that it had to beat.
   held = mesh.held_by(id).rival(start, mesh.now)
@@ -71,6 +75,8 @@ fn load(edit mesh: Mesh, edit loader: Loader, line: Load) {
     :switched_off => "valve {id} is off, so it can't load schedule {version}"
     :number_used(first) =>
       "valve {id} refuses schedule {version}, as a different one was loaded at valve {first}"
+    :no_original(original) =>
+      "valve {id} can't load schedule {version}, as no schedule {original} was loaded"
   })
 }
 

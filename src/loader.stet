@@ -34,3 +34,21 @@ pub fn Loader.load(
 
   outcome
 }
+
+// Loads the waterings that were taken under the number `original`, and then those in `added`.
+pub fn Loader.load_like(
+  edit self,
+  edit mesh: Mesh,
+  id: ValveId,
+  version: Version,
+  original: Version,
+  added: [Watering],
+  start: Start,
+) -> LoadOutcome {
+  first = @used.get(original) else {
+    _ = mesh.offer(id, version, start)  // Any load restarts a valve that has crashed.
+    return :no_original(original)
+  }
+
+  @load(edit mesh, id, version, first.waterings + added, start)
+}

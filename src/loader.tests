@@ -12,3 +12,13 @@ test "a load under a used number restarts a valve that has crashed, as other ref
   expect loader.load(edit mesh, 2, 5, [], 0s) == :number_used(1)
   expect mesh.is_open(2) == false and mesh.held_by(2).running.version == 0
 }
+
+test "a load that has nothing to copy restarts a valve that has crashed, too" {
+  var mesh = Mesh.new(Farm.new(1, 1), 1), loader = Loader.new()
+  mesh.set_crashes(Crashes { uptime: 1ms, downtime: 100h })
+  mesh.run(1ms)
+  expect mesh.is_open(1) is none
+
+  expect loader.load_like(edit mesh, 1, 7, 2, [], 0s) == :no_original(2)
+  expect mesh.is_open(1) == false and mesh.held_by(1).running.version == 0
+}

@@ -36,8 +36,14 @@ pub data Counts {
   tears: Int = 0,
 }
 
-// `number_used` comes from the Loader, and names the valve that first took that number.
-pub type LoadOutcome = loaded | not_newer | switched_off | number_used(ValveId)
+// The last two come from the Loader. They name the valve that first took that number, and the
+// schedule that isn't there to be copied.
+pub type LoadOutcome =
+  | loaded
+  | not_newer
+  | switched_off
+  | number_used(ValveId)
+  | no_original(Version)
 
 pub type Mesh {
   pub farm: Farm,

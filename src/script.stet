@@ -22,7 +22,13 @@ pub data Valves { first: ValveId, last: ValveId } where first <= last
 pub data Water { valves: Valves, start: MinuteOfDay, minutes: Minutes }
 
 // A `load` line, with the `water` lines since the last one.
-pub data Load { valve: ValveId, version: Version, waters: List<Water> = [], start: Start = 0s }
+pub data Load {
+  valve: ValveId,
+  version: Version,
+  like: Version? = none,  // That schedule's waterings go before those of `waters`.
+  waters: List<Water> = [],
+  start: Start = 0s,
+}
 
 pub type Command =
   | loss(Percent)
@@ -97,6 +103,9 @@ type Reader {
   draft_waterings: Int = 0,
   draft_line_number: Int = 0,
   elapsed: Duration = 0s,
+
+  // Only the run can tell which load is taken under a number, so the largest counts for a `like`.
+  most_waterings: Map<Version, Int> = Map(),
 }
   claim @draft_waterings == watering_count(@draft)
   claim @valve_count * @draft_waterings <= max_valves_times_waterings
@@ -196,7 +205,11 @@ fn Reader.command(edit self, words: [Str]) -> Command {
     ["crashes", "every", uptime] => :crashes(parse_period(uptime))
     ["downtime", average] => :downtime(parse_period(average))
     ["tears", chance] => :tears(parse_percent(chance))
-    ["load", version, "at", valve, ..] => :load(@load(version, valve, words[4..]))
+    ["load", version, "at", valve, ..] => {
+      load = @load(version, valve, words[4..])
+      @count(load)
+      :load(load)
+    }
     ["off", valves] => :off(@valves(valves))
     ["on", valves] => :on(@valves(valves))
     ["cut", a, b] => :cut(@valve(a), @other_valve(b, a))
@@ -209,7 +222,9 @@ fn Reader.command(edit self, words: [Str]) -> Command {
 }
 
 fn Reader.load(edit self, version: Str, valve: Str, ending: [Str]) -> Load {
-  from: (Str, Str)? = match ending {
+  like: Str? = if ending is ["like", original, ..] { original } else { none }
+  after_like = if like is none { ending } else { ending[2..] }
+  from: (Str, Str)? = match after_like {
     [] => none
     ["from", "day", day, time_of_day] => (day, time_of_day)
     else => fail Problem.unknown_command
@@ -218,9 +233,26 @@ fn Reader.load(edit self, version: Str, valve: Str, ending: [Str]) -> Load {
   Load {
     valve: @valve(valve),
     version: parse_version(version),
+    like: if like is some(original) { parse_version(original) } else { none },
     waters: @take_draft(),
     start: if from is some((day, time_of_day)) { parse_from(day, time_of_day) } else { 0s },
   }
+}
+
+// Checks the whole schedule against the limit, and notes its size for a later `like`.
+fn Reader.count(edit self, load: Load) {
+  var waterings = load.waters.sum(water => water.valves.last - water.valves.first + 1)
+  if load.like is some(original) {
+    // With nothing to copy, the load is sure to be refused.
+    copied = @most_waterings.get(original) else return
+    waterings += copied
+    if @valve_count * waterings > max_valves_times_waterings { fail Problem.huge_schedule }
+
+    // Under the same number, it's only taken if it adds nothing.
+    if original == load.version { return }
+  }
+
+  @most_waterings[load.version] = max(@most_waterings.get(load.version) else 0, waterings)
 }
 
 fn Reader.valve(self, word: Str) -> ValveId {

@@ -15,6 +15,8 @@ test "every command is read" {
     load 7 at 4
     load 8 at 4
     load 9 at 4 from day 3 6:05
+    load 10 at 5 like 7
+    load 11 at 6 like 8 from day 2 00:00
     off 2-3
     on 2
     cut 1 2
@@ -43,6 +45,8 @@ test "every command is read" {
     }),
     :load(Load { valve: 4, version: 8 }),
     :load(Load { valve: 4, version: 9, start: 54h + 5m }),
+    :load(Load { valve: 5, version: 10, like: 7 }),
+    :load(Load { valve: 6, version: 11, like: 8, start: 24h }),
     :off(Valves { first: 2, last: 3 }),
     :on(Valves { first: 2, last: 2 }),
     :cut(1, 2),
@@ -128,6 +132,18 @@ test problem_with_load {
   "from 2 06:00"                        => :unknown_command
   "from week 2 06:00"                   => :unknown_command
   "from day 2 06:00 sharp"              => :unknown_command
+  "like 1"                              => none
+  "like 2 from day 2 06:00"             => none
+  "like 0"                              => :bad_version
+  "like -1"                             => :bad_version
+  "like usual"                          => :bad_version
+  "like 99999999999999999999"           => :bad_version
+  "like 2 from day 0 06:00"             => :bad_day
+  "like"                                => :unknown_command
+  "like 2 3"                            => :unknown_command
+  "like 2 like 3"                       => :unknown_command
+  "like from day 2 06:00"               => :unknown_command
+  "from day 2 06:00 like 2"             => :unknown_command
 }
 
 test "a schedule may be exactly at its limit, and each one is counted by itself" {
@@ -135,6 +151,32 @@ test "a schedule may be exactly at its limit, and each one is counted by itself"
   expect mistake_in("{full}load 1 at 1\nwater 2501-5000 06:00 5m\nload 2 at 1") is none
   expect mistake_in("{full}show\nwater 7 07:00 5m\nload 1 at 1") == (5, :huge_schedule)
   expect mistake_in("{full}water 7 07:00 5m") == (4, :huge_schedule)
+}
+
+// Each load comes after a `water` line with that many waterings. This farm allows 2,500.
+fn mistake_in_loads(loads: [(Int, Str)]) -> (Int, Problem)? {
+  body = loads.map(((size, load)) => "water 1-{size} 06:00 5m\nload {load}\n")
+  mistake_in("farm 100 100\n{body.join("")}")
+}
+
+test "copied waterings count towards the limit, and pass it at the load" {
+  expect mistake_in_loads([(2499, "1 at 1"), (1, "2 at 1 like 1"), (1, "3 at 1 like 1")]) is none
+  expect mistake_in_loads([(2499, "1 at 1"), (2, "2 at 1 like 1")]) == (5, :huge_schedule)
+  expect mistake_in_loads([(2499, "1 at 1"), (2, "1 at 2 like 1")]) == (5, :huge_schedule)
+  expect mistake_in_loads([(2499, "1 at 1"), (1, "2 at 1 like 1"), (1, "3 at 1 like 2")])
+    == (7, :huge_schedule)
+}
+
+test "the largest earlier load under a number counts for a `like`, and no later one does" {
+  (first, second) = each((2500, 1), (1, 2500))
+  expect mistake_in_loads([(first, "1 at 1"), (second, "1 at 2"), (1, "2 at 1 like 1")])
+    == (7, :huge_schedule)
+  expect mistake_in_loads([(1, "1 at 1"), (1, "2 at 1 like 1"), (2500, "1 at 2")]) is none
+}
+
+test "a load whose own `like` is sure to have it refused doesn't count for another" {
+  expect mistake_in_loads([(2499, "1 at 1"), (1, "1 at 2 like 1"), (1, "2 at 1 like 1")]) is none
+  expect mistake_in_loads([(2500, "1 at 1 like 9"), (1, "1 at 1"), (1, "2 at 1 like 1")]) is none
 }
 
 // Farms and schedules of these sizes fall on both sides of each limit.
