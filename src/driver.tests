@@ -1,7 +1,7 @@
 import ./radio { Percent, Radio }
 import ./samples { sample }
 import ./schedule { Label, Version }
-import ./script { Valves }
+import ./script { Valves, Water }
 
 test "each setting changes what it names, and leaves the others alone" {
   settings: List<Command> = [
@@ -90,5 +90,45 @@ test "in one run, a number stands for one schedule at every valve" (seed: Int, a
         expect first_seen.get_or_insert(label.version, label) == label
       }
     }
+  }
+}
+
+// `like` picks one of the numbers taken so far.
+data Visit { valve: Spot, version: Number, like: Size?, added: Few?, start: Few, pause: Seconds }
+type Number = Int where 1 <= it <= 6
+type Visits = List<Visit> where it.size <= 10
+
+test "a schedule loaded with `like` spreads and waters as if it were typed out" (
+  seed: Int,
+  visits: Visits,
+) {
+  var copied = Mesh.new(Farm.new(4, 1), seed), copier = Loader.new(), typist = Loader.new()
+  for fault in [Command.loss(20), :crashes(1m), :tears(20)] {
+    obey(edit copied, edit copier, fault)
+  }
+
+  var typed = copy copied, taken = Map<Version, List<Water>>()
+  for minute, visit in visits {
+    var line = Load { valve: visit.valve, version: visit.version, start: (visit.start - 1) * 2m }
+    if visit.added is some(last) {
+      line.waters.push(Water { valves: Valves { first: 1, last }, start: minute, minutes: 2 })
+    }
+
+    var in_full = copy line.waters
+    if visit.like is some(pick) and not taken.is_empty() {
+      original = taken.keys()[pick % taken.size]
+      line.like = original
+      in_full = taken[original] + line.waters
+    }
+
+    obey(edit copied, edit copier, :load(line))
+    outcome = typist.load(edit typed, line.valve, line.version, waterings_in(in_full), line.start)
+    if outcome is :loaded { taken[line.version] = in_full }
+    copied.run(visit.pause * 1s)
+    typed.run(visit.pause * 1s)
+
+    // A label's digest covers the waterings and their order.
+    for id in 1..=4 { expect copied.held_by(id) == typed.held_by(id) }
+    expect copied.counts == typed.counts and report.map(copied) == report.map(typed)
   }
 }

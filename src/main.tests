@@ -616,10 +616,11 @@ type OneOrTwo = Int where 1 <= it <= 2
 data Water { first: OneOrTwo, count: OneOrTwo, minutes: OneOrTwo }
 type Waters = List<Water> where it.size <= 2
 type OneToThree = Int where 1 <= it <= 3
-type Act = load(Spot, OneToThree, Waters, OneToThree?) | off(Spot) | on(Spot)
+data Ending { like: OneToThree?, day: OneToThree? }
+type Act = load(Spot, OneToThree, Waters, Ending) | off(Spot) | on(Spot)
 type Acts = List<Act> where it.size <= 16
 
-data Load { valve: Int, number: Int, waterings: List<(Int, Int)>, day: Int }
+data Load { valve: Int, number: Int, like: Int?, waterings: List<(Int, Int)>, day: Int }
 
 // A slow model of what's printed for a load, on a farm where no time passes.
 fn answer_to(load: Load, taken: [Load], is_off: Bool) -> Text {
@@ -627,6 +628,10 @@ fn answer_to(load: Load, taken: [Load], is_off: Bool) -> Text {
   rivals = taken.filter(earlier => earlier.valve == valve and (load.day > 1 or earlier.day == 1))
   held = rivals.map(earlier => earlier.number).max() else 0
   same_number = taken.filter(earlier => earlier.number == number)
+  if load.like is some(original) and not taken.any(earlier => earlier.number == original) {
+    return "valve {valve} can't load schedule {number}, as no schedule {original} was loaded"
+  }
+
   if is_off {
     return "valve {valve} is off, so it can't load schedule {number}"
   }
@@ -641,7 +646,8 @@ fn answer_to(load: Load, taken: [Load], is_off: Bool) -> Text {
   }
 
   wait = if load.day > 1 { ", to start day {load.day} 00:00" } else { "" }
-  "valve {valve} loads schedule {number} (1 piece){wait}"
+  pieces = max(load.waterings.size.ceil_div(8), 1).with_noun("piece", "pieces")
+  "valve {valve} loads schedule {number} ({pieces}){wait}"
 }
 
 test "every load is taken or refused as a list of the earlier ones says" (acts: Acts)
@@ -649,8 +655,12 @@ test "every load is taken or refused as a list of the earlier ones says" (acts: 
   var input = "farm 4 1\n", printed = "", taken = List<Load>(), is_off = [false; 4]
   for act in acts {
     match act {
-      :load(valve, number, waters, day) => {
-        var load = Load { valve, number, waterings: [], day: day else 1 }
+      :load(valve, number, waters, Ending { like, day }) => {
+        var load = Load { valve, number, like, waterings: [], day: day else 1 }
+        if taken.first_where(earlier => earlier.number == load.like) is some(original) {
+          load.waterings = original.waterings
+        }
+
         for water in waters {
           last = water.first + water.count - 1
           input.add("water {water.first}-{last} 06:00 {water.minutes}m\n")
@@ -658,7 +668,8 @@ test "every load is taken or refused as a list of the earlier ones says" (acts: 
         }
 
         from = if day is none { "" } else { " from day {load.day} 00:00" }
-        input.add("load {number} at {valve}{from}\n")
+        copying = if like is some(original) { " like {original}" } else { "" }
+        input.add("load {number} at {valve}{copying}{from}\n")
         answer = answer_to(load, taken, is_off[valve - 1])
         printed.add("day 1 00:00:00  {answer}\n")
         if answer.contains(" loads ") { taken.push(load) }
@@ -690,6 +701,11 @@ test "a script beyond a limit exits with 2, and names the line and the limit" wi
     (
       "farm 100 100\nload 1 at 1\nwater 1-2500 06:00 30m\nwater 1 19:00 30m\nload 2 at 1",
       4,
+      too_many_waterings,
+    ),
+    (
+      "farm 100 100\nwater 1-2500 06:00 30m\nload 1 at 1\nwater 1 19:00 30m\nload 2 at 1 like 1",
+      5,
       too_many_waterings,
     ),
   )

@@ -35,3 +35,13 @@ echo 'farm 400014 1 reach 25' | refused 1 10,000,000
 printf 'farm 100 100\nwater 1-2500 06:00 30m\nload 1 at 1\nwater 2501-5000 06:00 30m\nload 2 at 1\n' |
   "$PROGRAM" > out
 printf 'day 1 00:00:00  valve 1 loads schedule %s (313 pieces)\n' 1 2 | cmp - out
+
+# Each schedule is like the last with one more watering, so the 2,500th is exactly at the limit.
+chain() {
+  printf 'farm 100 100\nwater 1 06:00 30m\nload 1 at 1\n'
+  seq 2 "$1" | awk '{ print "water " $1 " 06:00 30m\nload " $1 " at 1 like " $1 - 1 }'
+}
+
+chain 2500 | "$PROGRAM" > out
+tail -n 1 out | grep -q 'valve 1 loads schedule 2500 (313 pieces)$'
+chain 2501 | refused 5003 25,000,000
