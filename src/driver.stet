@@ -4,12 +4,14 @@ import ./loader { Loader }
 import ./mesh { Crashes, Mesh }
 import ./referee { Breach, Referee }
 import ./report
-import ./script { Command, Load, Script, waterings_in }
+import ./script { Command, Load, Script, largest_under, waterings_in }
+import ./schedule { Version }
 
 // A `settle` ran out of time.
 pub data Unsettled { behind: Size }
 
 pub fn play(script: Script, seed: Int) {
+  proved require script.is_within_limits()
   claim if Referee.see_running failed _ { fails Breach }
 
   // Once a valve has taken a number, no valve is ever given other waterings or another start under
@@ -22,12 +24,23 @@ pub fn play(script: Script, seed: Int) {
     }
   }
 
+  // Whichever loads are taken, no chain of copies gives a valve a schedule beyond the limit.
+  claim before Mesh.load(_, _, _, waterings, _) {
+    script.layout.columns * script.layout.rows * waterings.size <= 25_000_000
+  }
+
   layout = script.layout
   var mesh = Mesh.new(Farm.new(layout.columns, layout.rows, layout.reach), seed)
   var loader = Loader.new()
-  for command in script.commands {
+  for at, command in script.commands {
     invariant every Mesh.load(_, _, version, waterings, start) returned outcome {
       if outcome is :loaded { loader.remembers(version, waterings, start) }
+    }
+
+    invariant every version: Version {
+      if loader.size_of(version) is some(size) {
+        largest_under(version, script.commands[..at]) is some(largest) and size <= largest
+      }
     }
 
     obey(edit mesh, edit loader, command)

@@ -13,6 +13,10 @@ pub spec fn Loader.remembers(self, version: Version, waterings: [Watering], star
   @used.get(version) is some(first) and first.waterings == waterings and first.start == start
 }
 
+pub spec fn Loader.size_of(self, version: Version) -> Int? {
+  if @used.get(version) is some(first) { first.waterings.size } else { none }
+}
+
 // Refuses a number that was taken with other waterings or another start. The valve's own refusals
 // come first.
 pub fn Loader.load(
@@ -45,6 +49,18 @@ pub fn Loader.load_like(
   added: [Watering],
   start: Start,
 ) -> LoadOutcome {
+  claim if succeeds { (result is :no_original(_)) == not (old @used).has(original) }
+
+  // It's an ordinary load of the whole list, or else it loads nothing and uses no number.
+  claim if succeeds and (old @used).get(original) is some(source) {
+    Loader.load(_, _, id, version, source.waterings + added, start) returned result
+  }
+
+  claim if not (old @used).has(original) { Mesh.load never called and identical(self, old self) }
+
+  // No earlier schedule changes, even if it has the same number as this one.
+  claim every number, earlier in old @used { @used.get(number) == earlier }
+
   first = @used.get(original) else {
     _ = mesh.offer(id, version, start)  // Any load restarts a valve that has crashed.
     return :no_original(original)

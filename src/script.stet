@@ -53,11 +53,34 @@ pub spec fn Script.is_within_limits(self) -> Bool {
   valve_count = @layout.columns * @layout.rows
   valve_count <= 1_000_000
     and farm.pairs_within_reach(@layout.columns, @layout.rows, @layout.reach) <= 10_000_000
-    and every command in @commands { command.is_within_limit(valve_count) }
+    and loads_fit(@commands, valve_count)
 }
 
-spec fn Command.is_within_limit(self, valve_count: Int) -> Bool {
-  if self is :load(load) { valve_count * watering_count(load.waters) <= 25_000_000 }
+spec fn loads_fit(commands: [Command], valve_count: Int) -> Bool {
+  every at, command in commands {
+    if command is :load(load) { valve_count * load.size_after(commands[..at]) <= 25_000_000 }
+  }
+}
+
+// The most waterings that this load's schedule could have, with those that it copies.
+pub spec fn Load.size_after(self, earlier: [Command]) -> Int {
+  copied = if @like is some(original) { largest_under(original, earlier) else 0 } else { 0 }
+  copied + watering_count(@waters)
+}
+
+// The most waterings that these commands could leave under a number, or none if they leave it free.
+pub spec fn largest_under(version: Version, commands: [Command]) -> Int? {
+  last = try commands.last()
+  earlier = commands[..commands.size - 1]
+  largest = largest_under(version, earlier)
+  :load(load) = last else return largest
+  if load.version != version or load.like == version { return largest }
+  copied: Int? = if load.like is some(original) { largest_under(original, earlier) } else { 0 }
+  if copied is some(size) {
+    max(largest else 0, size + watering_count(load.waters))
+  } else {
+    largest
+  }
 }
 
 spec fn watering_count(waters: [Water]) -> Int {
@@ -109,7 +132,10 @@ type Reader {
 }
   claim @draft_waterings == watering_count(@draft)
   claim @valve_count * @draft_waterings <= max_valves_times_waterings
-  claim every command in @commands { command.is_within_limit(@valve_count) }
+  claim loads_fit(@commands, @valve_count)
+  claim every version: Version {
+    @most_waterings.get(version) == largest_under(version, @commands)
+  }
 
 pub fn parse(text: Str) -> Script {
   claim if succeeds { result.is_within_limits() }
@@ -175,6 +201,10 @@ fn Reader.read(edit self, words: [Str], line_number: Int) {
       @water(@valves(valves), parse_start(start), parse_minutes(length))
       @draft_line_number = line_number
     }
+    ["load", version, "at", valve, ..] => {
+      load = @load(version, valve, words[4..])
+      @add_load(load)
+    }
     else => {
       command = @command(words)
       @commands.push(command)
@@ -195,7 +225,7 @@ fn Reader.take_draft(edit self) -> List<Water> {
 }
 
 fn Reader.command(edit self, words: [Str]) -> Command {
-  claim if succeeds { result.is_within_limit(@valve_count) }
+  claim if succeeds { result is not :load(_) }
 
   match words {
     ["loss", chance] => :loss(parse_percent(chance))
@@ -205,11 +235,6 @@ fn Reader.command(edit self, words: [Str]) -> Command {
     ["crashes", "every", uptime] => :crashes(parse_period(uptime))
     ["downtime", average] => :downtime(parse_period(average))
     ["tears", chance] => :tears(parse_percent(chance))
-    ["load", version, "at", valve, ..] => {
-      load = @load(version, valve, words[4..])
-      @count(load)
-      :load(load)
-    }
     ["off", valves] => :off(@valves(valves))
     ["on", valves] => :on(@valves(valves))
     ["cut", a, b] => :cut(@valve(a), @other_valve(b, a))
@@ -240,19 +265,17 @@ fn Reader.load(edit self, version: Str, valve: Str, ending: [Str]) -> Load {
 }
 
 // Checks the whole schedule against the limit, and notes its size for a later `like`.
-fn Reader.count(edit self, load: Load) {
-  var waterings = load.waters.sum(water => water.valves.last - water.valves.first + 1)
-  if load.like is some(original) {
-    // With nothing to copy, the load is sure to be refused.
-    copied = @most_waterings.get(original) else return
-    waterings += copied
-    if @valve_count * waterings > max_valves_times_waterings { fail Problem.huge_schedule }
+fn Reader.add_load(edit self, take load: Load) {
+  copied: Int? = if load.like is some(original) { @most_waterings.get(original) } else { 0 }
+  waterings = (copied else 0) + load.waters.sum(water => water.valves.last - water.valves.first + 1)
+  if @valve_count * waterings > max_valves_times_waterings { fail Problem.huge_schedule }
 
-    // Under the same number, it's only taken if it adds nothing.
-    if original == load.version { return }
+  // A load with nothing to copy is refused, and so is one that adds to its own number's schedule.
+  if copied is not none and load.like != load.version {
+    @most_waterings[load.version] = max(@most_waterings.get(load.version) else 0, waterings)
   }
 
-  @most_waterings[load.version] = max(@most_waterings.get(load.version) else 0, waterings)
+  @commands.push(:load(load))
 }
 
 fn Reader.valve(self, word: Str) -> ValveId {
