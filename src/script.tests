@@ -183,7 +183,8 @@ test "a load whose own `like` is sure to have it refused doesn't count for anoth
 type Side = Int where 1 <= it <= 1500
 type Reach = Int where 0 <= it <= 12
 type RangeSize = Int where 1 <= it <= 2000
-type Line = water(RangeSize) | load
+type Number = Int where 1 <= it <= 3
+type Line = water(RangeSize) | load(Number) | load_like(Number, Number)
 type Lines = List<Line> where it.size <= 8
 
 // A slow model, which returns the first line that passes a limit, and that limit.
@@ -201,24 +202,34 @@ fn first_excess(columns: Side, rows: Side, reach: Reach, lines: [Line]) -> (Int,
 
   if link_ends / 2 > 10_000_000 { return (1, 10_000_000) }
 
-  var waterings = 0
+  // `possible` has each number that might have been taken, with every size that it might have.
+  var waterings = 0, possible = List<(Int, Int)>()
   for index, line in lines {
-    waterings = if line is :water(size) { waterings + min(size, columns * rows) } else { 0 }
-    if columns * rows * waterings > 25_000_000 { return (index + 2, 25_000_000) }
+    var totals = List<Int>()
+    match line {
+      :water(size) => waterings += min(size, columns * rows)
+      :load(number) => possible.push((number, waterings))
+      :load_like(number, original) => {
+        totals = possible.filter(pair => pair.0 == original).map(pair => pair.1 + waterings)
+        if number != original { possible.append(totals.map(total => (Int(number), total))) }
+      }
+    }
+
+    if columns * rows * (totals.max() else waterings) > 25_000_000 {
+      return (index + 2, 25_000_000)
+    }
+
+    if line is not :water(_) { waterings = 0 }
   }
 
   none
 }
 
-test "a script is refused just when it passes a limit, at the line that does" (
-  columns: Side,
-  rows: Side,
-  reach: Reach,
-  lines: Lines,
-) {
+fn expect_limits_as_modeled(columns: Side, rows: Side, reach: Reach, lines: [Line]) {
   body = lines.map(line => match line {
     :water(size) => "water 1-{min(size, columns * rows)} 06:00 30m\n"
-    :load => "load 1 at 1\n"
+    :load(number) => "load {number} at 1\n"
+    :load_like(number, original) => "load {number} at 1 like {original}\n"
   })
 
   mistake = mistake_in("farm {columns} {rows} reach {reach}\n{body.join("")}load 2 at 1")
@@ -229,4 +240,25 @@ test "a script is refused just when it passes a limit, at the line that does" (
   } else {
     expect mistake is none
   }
+}
+
+test "a script is refused just when it passes a limit, at the line that does" (
+  columns: Side,
+  rows: Side,
+  reach: Reach,
+  lines: Lines,
+) {
+  expect_limits_as_modeled(columns, rows, reach, lines)
+}
+
+type Copies = List<(RangeSize, Number, Number)> where it.size <= 8
+
+// No one `water` line is too much for this farm, so only a copy can pass its limit.
+test "a chain of copies is refused just when it could pass the limit" (copies: Copies) {
+  var lines: List<Line> = [:water(1000), :load(1)]
+  for (added, number, original) in copies {
+    lines.extend([:water(added), :load_like(number, original)])
+  }
+
+  expect_limits_as_modeled(100, 100, 1, lines)
 }
