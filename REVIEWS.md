@@ -56,3 +56,62 @@ jobs as outside the proofs. The committed code has none of these slips.
 - A valve waters by the waiting schedule.
 - The simulator drops waterings as it hands a load to a valve.
 - A request names no pieces.
+
+## 2027-01-06, second review, at a776466
+**Two small bugs were found.** In each, a valve loses saved pieces in a case that NOTES.md rules out,
+and has to fetch them again. That costs time and chatter, but the farm still settles. In the scripts,
+`;` stands for a new line, and the seed is 1 unless another is given.
+
+### Bugs
+1. **A schedule for later wipes out the saved pieces of an urgent one, if a start came between them.**
+   - Input: `farm 800 1; off 3-800; load 2 at 2 from day 1 00:01; water 1-800 06:00 30m; load 5 at 1;
+     run 6s; off 1; run 2m; on 3; load 10 at 3 like 5 from day 10 00:00; run 6s; off 3; run 1m; on 1;
+     settle 1h`.
+   - Right answer: the `settle` sends 4 pieces. Valve 2 had saved 96 of schedule 5's 100, and NOTES.md
+     says, "One that's first heard of after its start and one that's still to start are saved apart."
+     Its exception for a replacement that's "arriving ahead of time" doesn't cover 5, which has no `from`.
+   - What it did: `settled in 6s: 10 announcements, 6 requests, 95 pieces`. If schedule 2 starts on
+     day 9 instead, it does send 4.
+2. **After a restart, an older schedule overwrites the newest one's pieces at once.**
+   - Input: `farm 800 1; off 3-800; water 1-800 06:00 30m; load 2 at 1; run 6s; off 1; on 3;
+     water 1-800 18:00 30m; load 1 at 3; off 2; on 2; run 3s; off 3; on 1; settle 1h`.
+   - Right answer: the `settle` sends 4 pieces. Valve 2 had saved 96 of schedule 2's 100. NOTES.md lets
+     an older one overwrite them "once its holder has gone silent for those 20 requests", and this
+     holder was away for 3 s, in which 3 requests were sent in all.
+   - What it did: `settled in 4s: 7 announcements, 4 requests, 38 pieces`. Without `off 2; on 2`, it
+     does send 4.
+   - It also happens with the newest's holder on throughout: in 1 of 237 runs on a clear radio, and 21
+     at 30% loss. At `tears 20%` and `loss 50%`, three valves in a line took about twice as long to
+     get 128 pieces when the far one held an older schedule.
+
+### For the owner to decide
+These were seen too, and aren't in the first review. The worst is first.
+
+1. **A start at midnight waters the tail of a watering that never began.**
+   `farm 1 1; water 1 22:00 2h; load 1 at 1; water 1 23:30 2h; load 2 at 1 from day 2 00:00;
+   run 1d1h29m; show` shows `2*`. Moving a 2-hour watering gives 3.5 hours that night. NOTES.md does
+   say that the new schedule is followed at once.
+2. **A pause for rain can't be planned ahead along with its end.**
+   `farm 2 1; water 1-2 00:00 1h; load 2 at 1; load 3 at 1 from day 2 00:00;
+   load 4 at 1 like 2 from day 4 00:00; run 1d; show` shows `2>4*`, so the farm waters through the
+   pause. That follows README.md, but the load doesn't say that it replaced 3. Nor does a load for
+   today say that it dropped a lower waiting one. Should they?
+3. **A mended link can go unnoticed for two hours.** Two quiet fields, each of ten valves that all hear
+   each other, were joined by one `link`. Over 200 seeds, the newer schedule took about 20 minutes to
+   cross at the median, and 2h04m at worst. So `settle 1h` can fail on a clear radio.
+4. **Loading a lower number wipes out the saved pieces of a higher one.**
+   `farm 800 1; off 3-800; water 1-800 06:00 30m; load 2 at 1; run 6s; water 1-800 18:00 30m;
+   load 1 at 2; settle 1h` sends all 100 pieces again, against 4. NOTES.md doesn't cover a load.
+5. **Long delays multiply the chatter.** With 256 pieces on `farm 32 32 reach 2`, a spread sends 88,000
+   pieces as it is, 569,000 at `delay 5s`, and 4.5 million at `delay 1m`. Two such spreads take 1 s, 7 s
+   and 132 s to simulate, and 87 s at `tears 20%`. README.md warns of neither setting.
+
+### What was tried
+- 1,500 random scripts on 2 to 6 live valves, with up to eight schedules of 7 to 150 pieces, starts
+  at the next minute or two, outages, crashes, tears, loss and delay. Every farm settled, agreed, held
+  the highest number loaded and went quiet. Each ended the same with every `run` cut in two by a `show`.
+- Counting the pieces that are sent again after a restart, a load or a start, which found both bugs.
+- Dense farms with long delays or many tears, 50,000 loads, and a ten-year `settle` that can't succeed.
+- 31 ways to write a time, odd numbers and ranges, lone CRs, and odd command lines.
+
+What README.md calls proved wasn't checked again, as the issue said to skip that.
