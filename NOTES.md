@@ -1,10 +1,7 @@
 # Notes
 
 ## Open questions about the spec
-- How should `like 2` count towards the limit on waterings, if several earlier loads are numbered 2?
-  Which one is taken can depend on the radio, and rule 8 needs the answer before anything is
-  simulated. So the largest counts. If that one turns out to be refused, a script can be too large
-  with `like`, though it would fit if it were typed out.
+None.
 
 ## Rules that must always hold
 1. No valve waters by a schedule that has only partly arrived, or by pieces of different schedules.

@@ -708,6 +708,12 @@ test "a script beyond a limit exits with 2, and names the line and the limit" wi
       5,
       too_many_waterings,
     ),
+    (
+      "farm 100 100\nwater 1 06:00 1m\nload 2 at 1\nwater 1-2500 06:00 1m\nload 2 at 1\n"
+        + "water 2 06:00 1m\nload 3 at 1 like 2",
+      7,
+      too_many_waterings,
+    ),
   )
 
   with_tool(() => {
