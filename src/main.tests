@@ -610,6 +610,32 @@ test "`like 0` is a bad script, and so is a `like` after `from`" with scenarios 
   })
 }
 
+test "a load with no waterings says so, after a refusal or through `like`" with scenarios {
+  input = """
+    farm 2 1
+    off 1
+    water 1-2 00:00 2h
+    load 2 at 1
+    on 1
+    load 2 at 1
+    load 3 at 1 like 2
+    water 1 00:00 2h
+    load 4 at 1 like 3
+    load 5 at 1 like 4
+    show
+    """
+
+  expect_printed(input, [
+    "day 1 00:00:00  valve 1 is off, so it can't load schedule 2",
+    "day 1 00:00:00  valve 1 loads schedule 2 (1 piece, no waterings)",
+    "day 1 00:00:00  valve 1 loads schedule 3 (1 piece, no waterings)",
+    "day 1 00:00:00  valve 1 loads schedule 4 (1 piece)",
+    "day 1 00:00:00  valve 1 loads schedule 5 (1 piece)",
+    "day 1 00:00:00  1 valve is behind",
+    "  5*  0",
+  ])
+}
+
 // Few valves, numbers and waterings, so that a drawn script often uses one of them again.
 type Spot = Int where 1 <= it <= 4
 type OneOrTwo = Int where 1 <= it <= 2
