@@ -673,7 +673,8 @@ fn answer_to(load: Load, taken: [Load], is_off: Bool) -> Text {
 
   wait = if load.day > 1 { ", to start day {load.day} 00:00" } else { "" }
   pieces = max(load.waterings.size.ceil_div(8), 1).with_noun("piece", "pieces")
-  "valve {valve} loads schedule {number} ({pieces}){wait}"
+  empty = if load.waterings.is_empty() { ", no waterings" } else { "" }
+  "valve {valve} loads schedule {number} ({pieces}{empty}){wait}"
 }
 
 test "every load is taken or refused as a list of the earlier ones says" (acts: Acts)
