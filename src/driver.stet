@@ -80,10 +80,11 @@ fn load(edit mesh: Mesh, edit loader: Loader, line: Load) {
 
   // This is the schedule that was loaded, or else the one that it had to beat.
   held = mesh.held_by(id).rival(start, mesh.now)
+  pieces = held.piece_count.with_noun("piece", "pieces")
+  empty = if loader.size_of(version) == 0 { ", no waterings" } else { "" }
   wait = if start > mesh.now { ", to start {report.minute(start)}" } else { "" }
   say(mesh.now, match outcome {
-    :loaded =>
-      "valve {id} loads schedule {version} ({held.piece_count.with_noun("piece", "pieces")}){wait}"
+    :loaded => "valve {id} loads schedule {version} ({pieces}{empty}){wait}"
     :not_newer => "valve {id} refuses schedule {version}, as it has {held.version}"
     :switched_off => "valve {id} is off, so it can't load schedule {version}"
     :number_used(first) =>

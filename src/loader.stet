@@ -13,7 +13,8 @@ pub spec fn Loader.remembers(self, version: Version, waterings: [Watering], star
   @used.get(version) is some(first) and first.waterings == waterings and first.start == start
 }
 
-pub spec fn Loader.size_of(self, version: Version) -> Int? {
+// Returns how many waterings were taken under that number.
+pub fn Loader.size_of(self, version: Version) -> Int? {
   if @used.get(version) is some(first) { first.waterings.size } else { none }
 }
 

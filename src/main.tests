@@ -91,7 +91,7 @@ test "a farm that doesn't settle in time exits with 1" with scenarios {
       == CommandResult {
         exit_code: 1,
         stdout: lines([
-          "day 1 00:00:00  valve 1 loads schedule 1 (1 piece)",
+          "day 1 00:00:00  valve 1 loads schedule 1 (1 piece, no waterings)",
           "day 1 00:00:03  not settled after 3s: 6 announcements, 0 requests, 0 pieces",
         ]),
         stderr: "spreader: 2 valves are still behind\n",
@@ -235,10 +235,10 @@ test "a number stays used by an empty schedule that no valve holds any more" wit
     """
 
   expect_printed(input, [
-    "day 1 00:00:00  valve 1 loads schedule 5 (1 piece)",
-    "day 1 00:00:00  valve 1 loads schedule 6 (1 piece)",
+    "day 1 00:00:00  valve 1 loads schedule 5 (1 piece, no waterings)",
+    "day 1 00:00:00  valve 1 loads schedule 6 (1 piece, no waterings)",
     "day 1 00:00:00  valve 2 refuses schedule 5, as a different one was loaded at valve 1",
-    "day 1 00:00:00  valve 2 loads schedule 5 (1 piece)",
+    "day 1 00:00:00  valve 2 loads schedule 5 (1 piece, no waterings)",
     "day 1 00:00:00  1 valve is behind",
     "  6   5",
   ])
@@ -297,7 +297,7 @@ test "the map changes at the start, with power or without" with scenarios {
 
   expect_printed(input, [
     "day 1 00:00:00  valve 1 loads schedule 1 (1 piece)",
-    "day 1 00:00:00  valve 1 loads schedule 2 (1 piece), to start day 1 06:10",
+    "day 1 00:00:00  valve 1 loads schedule 2 (1 piece, no waterings), to start day 1 06:10",
     "day 1 06:09:59  ran 6h9m59s999ms: 0 announcements, 0 requests, 0 pieces",
     "day 1 06:09:59  0 valves are behind",
     " (1>2)",
@@ -331,9 +331,9 @@ test "a higher number replaces the waiting schedule, and a lower one is refused"
     """
 
   expect_printed(input, [
-    "day 1 00:00:00  valve 1 loads schedule 1 (1 piece)",
+    "day 1 00:00:00  valve 1 loads schedule 1 (1 piece, no waterings)",
     "day 1 00:00:00  valve 1 loads schedule 2 (1 piece), to start day 2 00:00",
-    "day 1 00:00:00  valve 1 loads schedule 4 (1 piece), to start day 4 00:00",
+    "day 1 00:00:00  valve 1 loads schedule 4 (1 piece, no waterings), to start day 4 00:00",
     "day 1 00:00:00  valve 1 refuses schedule 3, as it has 4",
     "day 1 00:00:00  settled in 0s: 0 announcements, 0 requests, 0 pieces",
     "day 3 00:00:00  ran 2d: 0 announcements, 0 requests, 0 pieces",
@@ -362,14 +362,14 @@ test "an urgent schedule runs under a higher waiting one, and drops a lower one"
     """
 
   expect_printed(input, [
-    "day 1 00:00:00  valve 1 loads schedule 1 (1 piece)",
-    "day 1 00:00:00  valve 1 loads schedule 10 (1 piece), to start day 8 00:00",
+    "day 1 00:00:00  valve 1 loads schedule 1 (1 piece, no waterings)",
+    "day 1 00:00:00  valve 1 loads schedule 10 (1 piece, no waterings), to start day 8 00:00",
     "day 1 00:00:00  valve 1 loads schedule 5 (1 piece)",
     "day 1 00:00:00  0 valves are behind",
     "  5>10*",
     "day 1 00:00:00  valve 1 refuses schedule 4, as it has 5",
     "day 1 00:00:00  valve 1 refuses schedule 10, as a different one was loaded at valve 1",
-    "day 1 00:00:00  valve 1 loads schedule 11 (1 piece)",
+    "day 1 00:00:00  valve 1 loads schedule 11 (1 piece, no waterings)",
     "day 1 00:00:00  0 valves are behind",
     "  11",
   ])
@@ -426,18 +426,18 @@ test "a valve is behind if it would take a running or a waiting schedule" with s
     """
 
   expect_printed(input, [
-    "day 1 00:00:00  valve 1 loads schedule 2 (1 piece)",
-    "day 1 00:00:00  valve 1 loads schedule 3 (1 piece), to start day 3650000 23:59",
-    "day 1 00:00:00  valve 2 loads schedule 3 (1 piece), to start day 3650000 23:59",
-    "day 1 00:00:00  valve 3 loads schedule 2 (1 piece)",
-    "day 1 00:00:00  valve 4 loads schedule 4 (1 piece), to start day 2 00:00",
+    "day 1 00:00:00  valve 1 loads schedule 2 (1 piece, no waterings)",
+    "day 1 00:00:00  valve 1 loads schedule 3 (1 piece, no waterings), to start day 3650000 23:59",
+    "day 1 00:00:00  valve 2 loads schedule 3 (1 piece, no waterings), to start day 3650000 23:59",
+    "day 1 00:00:00  valve 3 loads schedule 2 (1 piece, no waterings)",
+    "day 1 00:00:00  valve 4 loads schedule 4 (1 piece, no waterings), to start day 2 00:00",
     "day 1 00:00:00  2 valves are behind",
     "  2>3   0>3",
     "    2  (0>4)",
     "day 1 00:00:00  4 valves are behind",
     "  2>3   0>3",
     "    2   0>4",
-    "day 1 00:00:00  valve 3 loads schedule 5 (1 piece)",
+    "day 1 00:00:00  valve 3 loads schedule 5 (1 piece, no waterings)",
     "day 1 00:00:00  3 valves are behind",
     "  2>3   0>3",
     "    5   0>4",
@@ -474,7 +474,7 @@ test "`like` brings back a schedule that no valve holds any more" with scenarios
 
   expect_printed(input, [
     "day 1 00:00:00  valve 1 loads schedule 2 (1 piece)",
-    "day 1 00:00:00  valve 1 loads schedule 3 (1 piece)",
+    "day 1 00:00:00  valve 1 loads schedule 3 (1 piece, no waterings)",
     "day 4 06:00:00  ran 3d6h: 0 announcements, 0 requests, 0 pieces",
     "day 4 06:00:00  1 valve is behind",
     "  3   0",
@@ -553,8 +553,8 @@ test "having nothing to copy is the first refusal, and it uses up the `water` li
 
   expect_printed(input, [
     "day 1 00:00:00  valve 1 can't load schedule 7, as no schedule 2 was loaded",
-    "day 1 00:00:00  valve 2 loads schedule 2 (1 piece)",
-    "day 1 00:00:00  valve 1 loads schedule 7 (1 piece)",
+    "day 1 00:00:00  valve 2 loads schedule 2 (1 piece, no waterings)",
+    "day 1 00:00:00  valve 1 loads schedule 7 (1 piece, no waterings)",
     "day 1 00:00:00  valve 1 can't load schedule 3, as no schedule 9 was loaded",
     "day 1 00:00:00  valve 2 can't load schedule 8, as no schedule 9 was loaded",
     "day 1 00:00:00  valve 2 is off, so it can't load schedule 8",

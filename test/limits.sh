@@ -29,7 +29,7 @@ grep -q 'valve 1 loads schedule 1 (4 pieces)$' out
 
 # These are 25 * 400,013 - (1 + 2 + ... + 25) = 10,000,000 pairs.
 printf 'farm 400013 1 reach 25\nload 1 at 1\n' | "$PROGRAM" > out
-grep -q 'valve 1 loads schedule 1 (1 piece)$' out
+grep -q 'valve 1 loads schedule 1 (1 piece, no waterings)$' out
 echo 'farm 400014 1 reach 25' | refused 1 10,000,000
 
 printf 'farm 100 100\nwater 1-2500 06:00 30m\nload 1 at 1\nwater 2501-5000 06:00 30m\nload 2 at 1\n' |
