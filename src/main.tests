@@ -636,6 +636,60 @@ test "a load with no waterings says so, after a refusal or through `like`" with 
   ])
 }
 
+test "a load names the waiting schedule that it replaces or drops" with scenarios {
+  input = """
+    farm 2 1
+    water 1-2 00:00 1h
+    load 2 at 1
+    load 3 at 1 from day 2 00:00
+    load 4 at 1 like 2 from day 4 00:00
+    load 6 at 2 from day 5 00:00
+    load 7 at 1
+    show
+    """
+
+  expect_printed(input, [
+    "day 1 00:00:00  valve 1 loads schedule 2 (1 piece)",
+    "day 1 00:00:00  valve 1 loads schedule 3 (1 piece, no waterings), to start day 2 00:00",
+    "day 1 00:00:00  valve 1 loads schedule 4 (1 piece), to start day 4 00:00, and drops waiting schedule 3",
+    "day 1 00:00:00  valve 2 loads schedule 6 (1 piece, no waterings), to start day 5 00:00",
+    "day 1 00:00:00  valve 1 loads schedule 7 (1 piece, no waterings), and drops waiting schedule 4",
+    "day 1 00:00:00  1 valve is behind",
+    "    7   0>6",
+  ])
+}
+
+test "a load doesn't name a waiting schedule that stays or has started" with scenarios {
+  input = """
+    farm 1 1
+    water 1 00:00 1h
+    load 10 at 1 from day 2 00:00
+    load 5 at 1 like 10
+    load 9 at 1 from day 3 00:00
+    off 1
+    run 1d
+    on 1
+    load 11 at 1 like 10 from day 3 00:00
+    off 1
+    run 23h59m59s999ms
+    on 1
+    load 12 at 1 like 10
+    show
+    """
+
+  expect_printed(input, [
+    "day 1 00:00:00  valve 1 loads schedule 10 (1 piece), to start day 2 00:00",
+    "day 1 00:00:00  valve 1 loads schedule 5 (1 piece)",
+    "day 1 00:00:00  valve 1 refuses schedule 9, as it has 10",
+    "day 2 00:00:00  ran 1d: 0 announcements, 0 requests, 0 pieces",
+    "day 2 00:00:00  valve 1 loads schedule 11 (1 piece), to start day 3 00:00",
+    "day 2 23:59:59  ran 23h59m59s999ms: 0 announcements, 0 requests, 0 pieces",
+    "day 2 23:59:59  valve 1 loads schedule 12 (1 piece), and drops waiting schedule 11",
+    "day 2 23:59:59  0 valves are behind",
+    "  12",
+  ])
+}
+
 // Few valves, numbers and waterings, so that a drawn script often uses one of them again.
 type Spot = Int where 1 <= it <= 4
 type OneOrTwo = Int where 1 <= it <= 2
