@@ -132,3 +132,29 @@ test "a schedule loaded with `like` spreads and waters as if it were typed out" 
     expect copied.counts == typed.counts and report.map(copied) == report.map(typed)
   }
 }
+
+fn printed_by(edit mesh: Mesh, edit loader: Loader, command: Command) -> List<Text> {
+  earlier = Console.print.calls.size
+  obey(edit mesh, edit loader, command)
+  Console.print.calls[earlier..].map(call => copy call.args.t)
+}
+
+test "a load names the waiting schedule exactly when the valve loses it" (
+  seed: Int,
+  visits: Visits,
+) {
+  var mesh = Mesh.new(Farm.new(4, 1), seed), loader = Loader.new()
+  for fault in [Command.loss(20), :crashes(1m), :tears(20)] { obey(edit mesh, edit loader, fault) }
+  for visit in visits {
+    load = Load { valve: visit.valve, version: visit.version, start: (visit.start - 1) * 2m }
+    was_waiting = mesh.held_by(visit.valve).waiting
+    said = printed_by(edit mesh, edit loader, :load(load))[0]
+    if was_waiting is some(label) and mesh.held_by(visit.valve).waiting != label {
+      expect said.ends_with(", and drops waiting schedule {label.version}")
+    } else {
+      expect not said.contains("drops")
+    }
+
+    mesh.run(visit.pause * 1s)
+  }
+}

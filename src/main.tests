@@ -728,7 +728,14 @@ fn answer_to(load: Load, taken: [Load], is_off: Bool) -> Text {
   wait = if load.day > 1 { ", to start day {load.day} 00:00" } else { "" }
   pieces = max(load.waterings.size.ceil_div(8), 1).with_noun("piece", "pieces")
   empty = if load.waterings.is_empty() { ", no waterings" } else { "" }
-  "valve {valve} loads schedule {number} ({pieces}{empty}){wait}"
+  highest = taken.filter(earlier => earlier.valve == valve).max_by(earlier => earlier.number)
+  dropped = if highest is some(waiting) and waiting.day > 1 and waiting.number < number {
+    ", and drops waiting schedule {waiting.number}"
+  } else {
+    ""
+  }
+
+  "valve {valve} loads schedule {number} ({pieces}{empty}){wait}{dropped}"
 }
 
 test "every load is taken or refused as a list of the earlier ones says" (acts: Acts)
