@@ -73,6 +73,7 @@ fn say(now: Duration, news: Str) { Console.print("{report.clock(now)}  {news}") 
 fn load(edit mesh: Mesh, edit loader: Loader, line: Load) {
   (id, version, start) = (line.valve, line.version, line.start)
   typed = waterings_in(line.waters)
+  was_waiting = mesh.held_by(id).waiting
   outcome = match line.like {
     some(original) => loader.load_like(edit mesh, id, version, original, typed, start)
     none => loader.load(edit mesh, id, version, typed, start)
@@ -83,8 +84,14 @@ fn load(edit mesh: Mesh, edit loader: Loader, line: Load) {
   pieces = held.piece_count.with_noun("piece", "pieces")
   empty = if loader.size_of(version) == 0 { ", no waterings" } else { "" }
   wait = if start > mesh.now { ", to start {report.minute(start)}" } else { "" }
+  drop = if was_waiting is some(label) and not mesh.held_by(id).has(label) {
+    ", and drops waiting schedule {label.version}"
+  } else {
+    ""
+  }
+
   say(mesh.now, match outcome {
-    :loaded => "valve {id} loads schedule {version} ({pieces}{empty}){wait}"
+    :loaded => "valve {id} loads schedule {version} ({pieces}{empty}){wait}{drop}"
     :not_newer => "valve {id} refuses schedule {version}, as it has {held.version}"
     :switched_off => "valve {id} is off, so it can't load schedule {version}"
     :number_used(first) =>

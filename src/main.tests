@@ -333,7 +333,7 @@ test "a higher number replaces the waiting schedule, and a lower one is refused"
   expect_printed(input, [
     "day 1 00:00:00  valve 1 loads schedule 1 (1 piece, no waterings)",
     "day 1 00:00:00  valve 1 loads schedule 2 (1 piece), to start day 2 00:00",
-    "day 1 00:00:00  valve 1 loads schedule 4 (1 piece, no waterings), to start day 4 00:00",
+    "day 1 00:00:00  valve 1 loads schedule 4 (1 piece, no waterings), to start day 4 00:00, and drops waiting schedule 2",
     "day 1 00:00:00  valve 1 refuses schedule 3, as it has 4",
     "day 1 00:00:00  settled in 0s: 0 announcements, 0 requests, 0 pieces",
     "day 3 00:00:00  ran 2d: 0 announcements, 0 requests, 0 pieces",
@@ -369,7 +369,7 @@ test "an urgent schedule runs under a higher waiting one, and drops a lower one"
     "  5>10*",
     "day 1 00:00:00  valve 1 refuses schedule 4, as it has 5",
     "day 1 00:00:00  valve 1 refuses schedule 10, as a different one was loaded at valve 1",
-    "day 1 00:00:00  valve 1 loads schedule 11 (1 piece, no waterings)",
+    "day 1 00:00:00  valve 1 loads schedule 11 (1 piece, no waterings), and drops waiting schedule 10",
     "day 1 00:00:00  0 valves are behind",
     "  11",
   ])
