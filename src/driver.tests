@@ -158,3 +158,36 @@ test "a load names the waiting schedule exactly when the valve loses it" (
     mesh.run(visit.pause * 1s)
   }
 }
+
+// A slow model, from the ticket's words, which compares each valve with every other.
+fn left_out(mesh: Mesh) -> Int {
+  all = List.filled_by(mesh.farm.size(), at => mesh.held_by(at + 1))
+  all.count(own => all.any(other => [other.running, other.waiting else other.running].any(label => {
+    to_beat = if label.start <= mesh.now { own.running } else { own.waiting else own.running }
+    label.version > to_beat.version
+  })))
+}
+
+test "only a settle that succeeds counts the valves that would take another's schedule" (
+  seed: Int,
+  acts: Acts,
+) {
+  faults = "loss 20%\ncrashes every 1m\ntears 20%"
+  parsed = script.parse("farm 4 1\n{faults}\n{acts.map(act => act.line()).join("\n")}")
+  var mesh = Mesh.new(Farm.new(4, 1), seed), loader = Loader.new()
+  for command in parsed.commands {
+    obey(edit mesh, edit loader, command)
+    var settled = copy mesh
+    said = printed_by(edit settled, edit loader, :settle(20s)) catch Unsettled(_) {
+      expect Console.print.calls.last() is some(call) and call.args.t.contains("not settled")
+      continue
+    }
+
+    clock = report.clock(settled.now)
+    expect said[1..].join("\n") == match left_out(settled) {
+      0 => ""
+      1 => "{clock}  1 valve still lacks a newer schedule"
+      count => "{clock}  {count} valves still lack a newer schedule"
+    }
+  }
+}
