@@ -18,7 +18,8 @@ None.
    exactly at that start.
 10. A schedule loaded with `like` spreads and waters just as if it had been typed out, and the one
     that it was copied from doesn't change.
-11. The farmer is told whenever a load is empty, or drops the schedule waiting at that valve.
+11. The farmer is told whenever a load is empty, or drops the schedule waiting at that valve, and
+    whenever a farm settles with valves left out.
 
 ## Other rules
 - A valve starts with schedule 0, which waters nothing.

@@ -116,6 +116,11 @@ fn settle(edit mesh: Mesh, limit: Duration) {
     "{verdict} {report.length(mesh.now - start)}: {report.traffic(before, mesh.counts)}",
   )
   if not is_settled { fail Unsettled { behind: mesh.behind().size } }
+
+  left_out = mesh.left_out().size
+  if left_out > 0 {
+    say(mesh.now, "{left_out.with_noun("valve still lacks", "valves still lack")} a newer schedule")
+  }
 }
 
 fn show(mesh: Mesh) {

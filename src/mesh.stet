@@ -171,11 +171,18 @@ pub fn Mesh.settle(edit self, limit: Duration) -> Bool {
 // Returns the valves that have a radio path to a schedule that they would take. A path may lead
 // through a valve that has crashed, since that will be back, but not through one that's off.
 pub fn Mesh.behind(self) -> List<ValveId> {
-  @farm.islands(id => @nodes[id - 1].state is not :off(_)).flat_map(island => {
-    var best = @held_by(island[0])
-    for id in island { best = best.merged(@held_by(id)) }
-    island.filter(id => @held_by(id) != best)
-  })
+  @farm.islands(id => @nodes[id - 1].state is not :off(_)).flat_map(island => @lacking_in(island))
+}
+
+// Returns the valves that would take a schedule that another has, regardless of power and paths.
+pub fn Mesh.left_out(self) -> List<ValveId> {
+  @lacking_in(List.filled_by(@nodes.size, at => ValveId(at + 1)))
+}
+
+fn Mesh.lacking_in(self, group: [ValveId]) -> List<ValveId> {
+  var best = @held_by(group[0])
+  for id in group { best = best.merged(@held_by(id)) }
+  group.filter(id => @held_by(id) != best)
 }
 
 fn is_before(a: Event, b: Event) -> Bool { (a.at, a.order) < (b.at, b.order) }
