@@ -779,6 +779,28 @@ test "the count of valves that were left out has commas" with scenarios {
   ])
 }
 
+// Takes a script's lines with `;` between them, and returns what its last `settle` says.
+fn last_settle_of(commands: Str) -> Text {
+  ran = run_command("", input: commands.replace("; ", "\n"))
+  expect ran.exit_code == 0
+  copy (ran.stdout.lines().last_where(line => line.contains("settled in")) else panic("it settles"))
+}
+
+// Valve 2 saves 96 of schedule 5's 100 pieces. It gets all of a short 10, and passes that on too.
+test "a schedule for later leaves an urgent one's saved pieces, even after a start" with scenarios {
+  start = each("day 1 00:01", "day 9 00:00")
+  (like, pieces) = each((" like 5", 4), ("", 4 + 1))
+  with_tool(() => {
+    said = last_settle_of(
+      "farm 800 1; off 3-800; load 2 at 2 from {start}; water 1-800 06:00 30m; load 5 at 1; "
+        + "run 6s; off 1; run 2m; on 3; load 10 at 3{like} from day 10 00:00; run 6s; off 3; "
+        + "run 1m; on 1; settle 1h"
+    )
+
+    expect said.ends_with(", {pieces} pieces")
+  })
+}
+
 // Few valves, numbers and waterings, so that a drawn script often uses one of them again.
 type Spot = Int where 1 <= it <= 4
 type OneOrTwo = Int where 1 <= it <= 2
