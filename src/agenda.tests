@@ -125,3 +125,59 @@ test "whatever is written or torn, a valve has what the model says, and can get 
     expect agenda.is_like(model)
   }
 }
+
+fn Agenda.count_missing(self, label: Label) -> Int { @missing(label, 16).size }
+
+// A piece of that schedule came at that time.
+data Arrival { label: Label, at: Duration }
+
+// From NOTES.md: whether a piece of `next` may take the place of one of `lost`. There's room for
+// one schedule that has started and one that hasn't. Given more, one that came early gives way.
+fn may_displace(next: Label, lost: Label, arrivals: [Arrival], now: Duration) -> Bool {
+  if (next.start <= now) == (lost.start <= now) { return next != lost }
+  came_early = arrivals.any(came => came.label == lost and came.at < lost.start)
+  arrivals.any(
+    came => came.label != next
+      and came.label != lost
+      and came.label.start <= now
+      and (came_early or came.label.start <= came.at)
+  )
+}
+
+type Soon = Int where 0 <= it <= 3
+type Happening = piece(Pick, Soon) | an_hour | an_hour_off | restart
+
+test "neither a start nor a restart costs a saved piece" (
+  starts: [Soon; 6],
+  lengths: [Soon; 6],
+  happenings: List<Happening>,
+) {
+  schedules = List.filled_by(6, at => sample(at + 2, lengths[at] + 1, start: starts[at] * 1h))
+  var agenda = agenda_with([sample(1, 1, start: each(0s, 1h, 2h))]), arrivals = List<Arrival>()
+  for happening in happenings {
+    before = copy agenda
+    var next: Label? = none
+    match happening {
+      :piece(pick, at) => {
+        next = schedules[pick].label
+        if agenda.add(schedules[pick].pieces[at % schedules[pick].pieces.size]) {
+          arrivals.push(Arrival { label: schedules[pick].label, at: agenda.now })
+        }
+      }
+      :an_hour => agenda.advance(agenda.now + 1h)
+      :an_hour_off => agenda = Agenda.open(agenda.saved(), agenda.now + 1h)
+      :restart => agenda = Agenda.open(agenda.saved(), agenda.now)
+    }
+
+    wanted = arrivals.filter(came => before.wants(came.label))
+    for label in wanted.map(came => came.label).filter(label => agenda.wants(label)) {
+      if agenda.count_missing(label) <= before.count_missing(label) { continue }
+      if next is some(writer) {
+        expect may_displace(writer, label, wanted, agenda.now)
+      } else {
+        // The waiting schedule has started while its replacement was arriving ahead of time.
+        expect agenda.holding != before.holding and label.start > agenda.now
+      }
+    }
+  }
+}
