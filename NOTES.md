@@ -20,6 +20,8 @@ None.
     that it was copied from doesn't change.
 11. The farmer is told whenever a load is empty, or drops the schedule waiting at that valve, and
     whenever a farm settles with valves left out.
+12. A start costs a valve no good piece that it would otherwise have kept, except as the other rules
+    say.
 
 ## Other rules
 - A valve starts with schedule 0, which waters nothing.
@@ -28,7 +30,9 @@ None.
 - A valve stops asking after 20 unanswered requests, until it hears a holder again.
 - An older schedule may overwrite saved pieces of the newest, once its holder has gone silent for
   those 20 requests. So holders of two long schedules that come and go by turns undo each other's
-  work. One that's first heard of after its start and one that's still to start are saved apart.
+  work.
+- A schedule that has started and one that's still to start are saved apart. If that leaves no room
+  for two that have started, one that began to arrive before its start gives way, or else the older.
 - A valve fetches one schedule at a time. One whose start has come goes first, whatever its number.
 - A schedule's saved pieces still count when its own start comes. But if the waiting schedule starts
   while its replacement is arriving ahead of time, the replacement is fetched afresh.

@@ -3,7 +3,10 @@
 // Each is in a store of its own, on its own flash chip. At a start the two stores change roles, and
 // nothing is written. No record says which is which: the newest schedule that has started runs, and
 // the other waits if it's newer. So a start needs neither the radio nor power.
-import ./flash { Flash }
+//
+// A start can leave the pieces of an urgent schedule in the store that takes schedules for later.
+// They're moved across when one of those needs the room.
+import ./flash { Flash, Page }
 import ./schedule { Label, Piece, Schedule, Start }
 import ./store { Store }
 
@@ -162,10 +165,54 @@ pub fn Agenda.advance(edit self, now: Duration) {
 pub fn Agenda.wants(self, label: Label) -> Bool { @holding.would_take(label, @now) }
 
 // Returns the store that a wanted schedule is saved in. One that has started replaces the running
-// schedule, unless it was partly saved in the other store and can be finished there.
+// schedule, unless more of it was saved in the other store, where it can be finished.
 fn Agenda.side_for(self, label: Label) -> Side {
   other = 1 - @active
-  if label.start > @now or @stores[other].has_begun(label) { other } else { @active }
+  is_there = label.start > @now or @stores[other].has_more_of(label, @stores[@active])
+  if is_there { other } else { @active }
+}
+
+// Keeps a schedule that has started and one for later from overwriting each other.
+pub fn Agenda.make_room_for(edit self, piece: Piece) {
+  claim @holding == old @holding and @now == old @now
+
+  if not @wants(piece.label) { return }
+  for displaced in @stores[1 - @active].spare_bank().displaced_by(piece) {
+    if not @wants(displaced) { continue }
+    if displaced.start <= @now < piece.label.start { @move_across(displaced) }
+    if piece.label.start <= @now < displaced.start { @move_across(piece.label) }
+  }
+}
+
+// Moves a started schedule's pieces to the running store, unless better ones are in their way.
+// They're all copied before any is erased, so a power cut leaves one store or the other with all.
+fn Agenda.move_across(edit self, label: Label) {
+  claim @holding == old @holding and @now == old @now
+
+  (from, to) = (1 - @active, @active)
+  if not @stores[from].has_more_of(label, @stores[to]) { return }
+  is_blocked = @stores[from].spare_bank().pages.any(
+    (index, page) => page.piece.label == label
+      and @stores[to].spare_bank().pages.get(index) is some(rival)
+      and @outranks(rival, page)
+  )
+  if is_blocked { return }
+
+  @stores.edit_two(from, to, (source, target) => {
+    target.copy_pieces_of(label, source)
+    source.drop_pieces_of(label)
+  })
+}
+
+// Of two wanted schedules that have started, one that came early gives way, or else the older.
+fn Agenda.outranks(self, rival: Page, page: Page) -> Bool {
+  label = rival.piece.label
+  if label == page.piece.label or label.start > @now or not @wants(label) { return false }
+  if rival.is_early == page.is_early {
+    label.is_newer_than(page.piece.label)
+  } else {
+    page.is_early
+  }
 }
 
 // Returns whether that piece of a wanted schedule has been saved.
@@ -224,8 +271,9 @@ pub fn Agenda.add(edit self, piece: Piece) -> Bool {
   }
 
   if not @wants(piece.label) { return false }
+  @make_room_for(piece)
   side = @side_for(piece.label)
-  is_saved = @stores[side].add(piece)
+  is_saved = @stores[side].add(piece, is_early: piece.label.start > @now)
   @active = side_to_run(@stores, @active, @now)
   @holding = holding_of(@stores, @active)
   is_saved

@@ -56,6 +56,62 @@ test "pieces of a schedule for now and of one for later don't overwrite each oth
   expect agenda.add(later.pieces[1]) and agenda.numbers() == (5, 10)
 }
 
+test "a replacement that was fetched afresh keeps its new pieces through a second start" {
+  next = sample(5, 3, start: 2h)
+  var agenda = agenda_with([sample(1, 1, start: 1h)])
+  expect agenda.add(next.pieces[2])
+  agenda.advance(1h)
+  expect agenda.install(sample(4, 1, start: 3h))
+  expect agenda.add(next.pieces[0]) and agenda.add(next.pieces[1])
+  agenda.advance(3h)
+  expect agenda.missing(next.label, 16) == [2]
+}
+
+test "a schedule whose own start has come stops overwriting one for later, and keeps its pieces" {
+  (soon, later) = (sample(5, 3, start: 1h), sample(10, 3, start: 9h))
+  var agenda = agenda_with([])
+  expect agenda.add(soon.pieces[1]) and agenda.add(later.pieces[0])
+  agenda.advance(1h)
+  expect agenda.add(soon.pieces[0]) and agenda.add(soon.pieces[2]) and agenda.running() == soon
+  expect agenda.missing(later.label, 16) == [1, 2]
+}
+
+test "of two started schedules, the one that came early gives way to one for later" {
+  (urgent, early) = (sample(5, 2), sample(each(4, 7), 2, start: 30m))
+  var agenda = agenda_with([sample(1, 1, start: each(1h, 5h))])
+  expect agenda.add(urgent.pieces[0]) and agenda.add(early.pieces[0])
+  agenda.advance(1h)
+  expect agenda.missing(early.label, 16) == [1]
+  expect agenda.add(sample(10, 2, start: 9h).pieces[0])
+  expect agenda.missing(urgent.label, 16) == [1]
+}
+
+test "the pieces of a schedule that's no longer wanted push out no others" {
+  next = sample(7, 2, start: 1h)
+  var agenda = agenda_with([sample(5, 1, start: 1h)])
+  expect agenda.add(next.pieces[0]) and agenda.add(sample(3, 2).pieces[0])
+  agenda.advance(1h)
+  expect agenda.add(sample(6, 1, start: 2h).pieces[0])
+  expect agenda.missing(next.label, 16) == [1]
+}
+
+test "a power cut while pieces are being copied or erased costs none of them" (seed: u32) {
+  urgent = sample(5, 9)
+  var agenda = agenda_with([sample(1, 1, start: 1h)]), rng = random.new(seed)
+  for piece in urgent.pieces[..8] { expect agenda.add(piece) }
+  agenda.advance(1h)
+  before = agenda.saved()
+  agenda.make_room_for(sample(10, 2, start: 9h).pieces[0])
+  after = agenda.saved()
+  copied = Saved { chips: [before.chips[0], after.chips[1]] }
+  expect copied != before and copied != after
+
+  for (was, meant) in [(before, copied), (copied, after)] {
+    torn = power_cut.tear_chips(was, meant, edit rng)
+    expect Agenda.open(torn, 1h).missing(urgent.label, 16) == [8]
+  }
+}
+
 // A slow model, from the ticket's words.
 data Model { running: Schedule, waiting: Schedule? = none, now: Duration = 0s }
 

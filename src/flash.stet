@@ -3,14 +3,18 @@ import crc
 import ./schedule { Label, Piece, Schedule }
 
 // The checksum shows that a power cut has spoiled this page, so that only it is fetched again.
-pub data Page { piece: Piece, checksum: u32 }
+pub data Page {
+  piece: Piece,
+  is_early: Bool,  // The piece came before its schedule's start.
+  checksum: u32,
+}
 
 // A page is kept under the index of its piece.
 pub data Bank { pages: Map<Int, Page> = Map() }
 
 pub data Flash { banks: [Bank; 2] = [Bank {}, Bank {}] }
 
-fn checksum_of(piece: Piece) -> u32 {
+fn checksum_of(piece: Piece, is_early: Bool) -> u32 {
   label = piece.label
   contents = schedule.digest_of(label.version, label.start, piece.waterings)
   crc.crc32(0, concat([
@@ -18,10 +22,11 @@ fn checksum_of(piece: Piece) -> u32 {
     label.digest.be_bytes(),
     u64(label.piece_count).be_bytes(),
     u64(piece.index).be_bytes(),
+    u64(if is_early { 1 } else { 0 }).be_bytes(),
   ]))
 }
 
-pub fn Bank.write(edit self, piece: Piece) {
+pub fn Bank.write(edit self, piece: Piece, is_early: Bool = false) {
   claim @pages.get(piece.index) is some(page) and page.piece == piece
   claim every index: Int {
     index == piece.index or @pages.get(index) == (old @pages).get(index)
@@ -30,7 +35,7 @@ pub fn Bank.write(edit self, piece: Piece) {
   // It can't fill the bank with some other schedule.
   claim if @full_label() is some(full) { full == piece.label or (old self).has_all(full) }
 
-  @pages[piece.index] = Page { piece, checksum: checksum_of(piece) }
+  @pages[piece.index] = Page { piece, is_early, checksum: checksum_of(piece, is_early) }
 }
 
 pub fn Bank.write_all(edit self, whole: Schedule) {
@@ -46,11 +51,23 @@ pub fn Bank.write_all(edit self, whole: Schedule) {
 }
 
 pub fn Bank.drop_spoiled_pages(edit self) {
-  @pages.retain((_, page) => page.checksum == checksum_of(page.piece))
+  @pages.retain((_, page) => page.checksum == checksum_of(page.piece, page.is_early))
 }
 
 pub fn Bank.keep_pages_newer_than(edit self, label: Label) {
   @pages.retain((_, page) => page.piece.label.is_newer_than(label))
+}
+
+// Copies that schedule's pages from the other bank, in place of any that it had.
+pub fn Bank.copy_pages_of(edit self, label: Label, other: Bank) {
+  @drop_pages_of(label)
+  for index, page in other.pages {
+    if page.piece.label == label { @pages[index] = page }
+  }
+}
+
+pub fn Bank.drop_pages_of(edit self, label: Label) {
+  @pages.retain((_, page) => page.piece.label != label)
 }
 
 pub fn Bank.has(self, label: Label, index: Int) -> Bool {
@@ -59,6 +76,28 @@ pub fn Bank.has(self, label: Label, index: Int) -> Bool {
 
 pub fn Bank.has_any(self, label: Label) -> Bool {
   @pages.any((_, page) => page.piece.label == label)
+}
+
+pub fn Bank.count_of(self, label: Label) -> Int {
+  @pages.count((_, page) => page.piece.label == label)
+}
+
+// Returns the schedules that would lose pieces to this one. A piece takes the place of one page,
+// but a schedule's last piece takes the whole bank.
+pub fn Bank.displaced_by(self, piece: Piece) -> List<Label> {
+  if @lacks_only(piece) {
+    return Set.of(@pages.map((_, page) => page.piece.label)).keys()
+  }
+
+  if @pages.get(piece.index) is some(page) { [page.piece.label] } else { [] }
+}
+
+fn Bank.lacks_only(self, piece: Piece) -> Bool {
+  for index in reverse 0..piece.label.piece_count {
+    if index != piece.index and not @has(piece.label, index) { return false }
+  }
+
+  true
 }
 
 // Returns the label if the bank has a page for each of its pieces.

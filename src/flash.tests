@@ -1,11 +1,12 @@
 import ./samples { sample }
 
-type Field = version | digest | piece_count | start | index | waterings
+type Field = version | digest | piece_count | start | index | waterings | is_early
 
 test "a page is dropped if any field of its piece is spoiled, and the others stay" {
   var bank = Bank {}
   bank.write_all(sample(1, 3))
-  edit piece = bank.pages[1].piece
+  edit page = bank.pages[1]
+  edit piece = page.piece
   match each(Field.all) {
     :version => piece.label.version += 1
     :digest => piece.label.digest ^= 1
@@ -13,6 +14,7 @@ test "a page is dropped if any field of its piece is spoiled, and the others sta
     :start => piece.label.start += 1m
     :index => piece.index += 1
     :waterings => piece.waterings[7].valve += 1
+    :is_early => page.is_early = true
   }
 
   bank.drop_spoiled_pages()

@@ -194,8 +194,12 @@ fn Mesh.queue(edit self, at: Duration, valve: ValveId, take happening: Happening
 
 fn Mesh.deliver(edit self, id: ValveId, from: ValveId, message: Message) {
   :up(valve) = edit @nodes[id - 1].state else return
-  is_power_failing = message is :piece(_) and radio.happens(@crashes.tears, edit @rng)
-  saved_before: Saved? = if is_power_failing { valve.agenda.saved() } else { none }
+  var saved_before: Saved? = none
+  if message is :piece(piece) and radio.happens(@crashes.tears, edit @rng) {
+    valve.prepare_to_save(@now, from, piece)
+    saved_before = valve.agenda.saved()
+  }
+
   valve.receive(@now, from, message)
   if saved_before is some(before) and before != valve.agenda.saved() {
     @counts.tears += 1

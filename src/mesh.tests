@@ -365,6 +365,18 @@ test "a start in the middle of a spread makes no piece go twice" {
   expect mesh.settle(1m) and mesh.counts.pieces == 100
 }
 
+test "a tear in a schedule for later costs an urgent one no piece, even after a start" (seed: Int) {
+  urgent = sample(5, 9)
+  var mesh = Mesh.new(Farm.new(2, 1, reach: 0), seed)
+  mesh.load_for(1m, 2, 2, 1)
+  for piece in urgent.pieces[..8] { mesh.deliver(2, 1, :piece(piece)) }
+  mesh.run(2m)
+  mesh.set_crashes(Crashes { tears: 100 })
+  mesh.deliver(2, 1, :piece(sample(10, each(1, 9), start: 24h).pieces[0]))
+  expect mesh.counts.tears == 1
+  expect Agenda.open(mesh.nodes[1].saved(), mesh.now).missing(urgent.label, 16) == [8]
+}
+
 // No valve breaks a rule by itself, so the next four tests tamper with one.
 test "the referee stops a run in which a valve switches to a schedule that nobody loaded" {
   var mesh = Mesh.new(Farm.new(2, 1), 1)

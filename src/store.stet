@@ -95,6 +95,8 @@ fn tidy(edit spare: Bank, held: Label) {
 
 fn Store.spare(self) -> Side { 1 - @active }
 
+pub fn Store.spare_bank(self) -> read Bank { @flash.banks[@spare()] }
+
 pub fn Store.wants(self, label: Label) -> Bool { label.is_newer_than(@held.label) }
 
 // Returns whether that piece of a newer schedule has been saved.
@@ -102,9 +104,26 @@ pub fn Store.has(self, label: Label, index: Int) -> Bool {
   @flash.banks[@spare()].has(label, index)
 }
 
-// Returns whether that's a newer schedule, of which some piece has been saved.
-pub fn Store.has_begun(self, label: Label) -> Bool {
-  @wants(label) and @flash.banks[@spare()].has_any(label)
+// Returns whether that's a newer schedule, of which it has more pieces than the other store.
+pub fn Store.has_more_of(self, label: Label, other: Store) -> Bool {
+  (own, others) = (@spare_bank(), other.spare_bank())
+  @wants(label)
+    and own.has_any(label)
+    and (not others.has_any(label) or own.count_of(label) > others.count_of(label))
+}
+
+// Copies the pieces that another store has of a schedule that's newer than the one it holds.
+pub fn Store.copy_pieces_of(edit self, label: Label, other: Store) {
+  proved require other.wants(label)
+  claim @held == old @held
+
+  @flash.banks[@spare()].copy_pages_of(label, other.spare_bank())
+}
+
+pub fn Store.drop_pieces_of(edit self, label: Label) {
+  claim @held == old @held
+
+  @flash.banks[@spare()].drop_pages_of(label)
 }
 
 pub proof fn a_piece_is_missing(store: Store, label: Label) {
@@ -133,7 +152,7 @@ pub spec fn Store.has_gained(self, before: Store, next: Schedule, piece: Piece) 
 
 // Saves a piece of a newer schedule, and switches to that schedule if it's now whole. Returns false
 // if the piece was of no use.
-pub fn Store.add(edit self, piece: Piece) -> Bool {
+pub fn Store.add(edit self, piece: Piece, is_early: Bool = false) -> Bool {
   claim if not result { identical(self, old self) }
   claim @held == old @held or @held.label == piece.label
   claim every next: Schedule {
@@ -141,7 +160,7 @@ pub fn Store.add(edit self, piece: Piece) -> Bool {
   }
 
   if not @wants(piece.label) or @has(piece.label, piece.index) { return false }
-  @flash.banks[@spare()].write(piece)
+  @flash.banks[@spare()].write(piece, is_early)
 
   // A true piece leaves the bank in agreement with its schedule, which passes the check once full.
   spec written = @flash.banks[@spare()]

@@ -176,6 +176,14 @@ pub fn Valve.receive(edit self, now: Duration, from: ValveId, message: Message) 
   }
 }
 
+// Makes the writes that `receive` would make before it saves that piece. It's only needed by a
+// caller that cuts the power during the piece's own write.
+pub fn Valve.prepare_to_save(edit self, now: Duration, from: ValveId, piece: Piece) {
+  @advance(now)
+  @hear_holder(now, from, piece.label)
+  if @fetch?.label == piece.label { @agenda.make_room_for(piece) }
+}
+
 // A start is no news, since every neighbor that agreed has the same one. So the timer goes on.
 fn Valve.advance(edit self, now: Duration) {
   was_waiting = @holding().waiting is not none
