@@ -801,6 +801,25 @@ test "a schedule for later leaves an urgent one's saved pieces, even after a sta
   })
 }
 
+// Valve 2 saves 96 of schedule 2's 100 pieces, and then hears of schedule 1.
+const newest_then_older = "farm 800 1; off 3-800; water 1-800 06:00 30m; load 2 at 1; run 6s; "
+  + "off 1; on 3; water 1-800 18:00 30m; load 1 at 3"
+
+test "an older schedule leaves the newest one's saved pieces, even after a restart" with scenarios {
+  restart = each("off 2; on 2; ", "")
+  with_tool(() => {
+    said = last_settle_of("{newest_then_older}; {restart}run 3s; off 3; on 1; settle 1h")
+    expect said.ends_with(", 4 pieces")
+  })
+}
+
+test "a valve that keeps crashing takes an older schedule if the newest is gone" with scenarios {
+  downtime = each("30s", "1s")
+  with_tool(() => {
+    _ = last_settle_of("{newest_then_older}; crashes every 2s; downtime {downtime}; settle 1d")
+  })
+}
+
 // Few valves, numbers and waterings, so that a drawn script often uses one of them again.
 type Spot = Int where 1 <= it <= 4
 type OneOrTwo = Int where 1 <= it <= 2
