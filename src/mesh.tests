@@ -545,3 +545,54 @@ test "settling stops at the first whole second at which no valve is behind, or a
     expect mesh.now == model.now and mesh.counts == model.counts
   }
 }
+
+type Knock = announcement | piece(Few) | torn_piece(Few) | older_piece | run(u8) | outage(u8)
+type Knocks = List<Knock> where it.size <= 20
+
+test "however it restarts, a valve takes an older schedule after just 20 unanswered requests" (
+  seed: Int,
+  knocks: Knocks,
+  uptime_in_ms: u8,
+) {
+  start = each(0s, 24h)
+  (older, newest) = (sample(1, 1, start: start), sample(2, 4, start: start))
+  var mesh = Mesh.new(Farm.new(2, 1, reach: 0), seed), asked_at_last_word = 0
+  mesh.load_for(start, 1, 1, 1)
+  mesh.load_for(start, 1, 2, 4)
+  for knock in [Knock.piece(1)] + knocks {
+    mesh.set_crashes(Crashes { tears: if knock is :torn_piece(_) { 100 } else { 0 } })
+    match knock {
+      :announcement => mesh.deliver(2, 1, :announce(Holding { running: newest.label }))
+      :piece(number) | :torn_piece(number) => mesh.deliver(2, 1, :piece(newest.pieces[number - 1]))
+      :older_piece => if mesh.counts.requests - asked_at_last_word < 20 {
+        mesh.deliver(2, 1, :piece(older.pieces[0]))
+      }
+      :run(tenths) => mesh.run(Int(tenths) * 100ms)
+      :outage(seconds) => {
+        mesh.switch_off(2)
+        mesh.run(Int(seconds) * 1s)
+      }
+    }
+
+    mesh.switch_on(2)
+    if mesh.held_by(2).has(newest.label) { return }
+    if knock is :announcement | :piece(_) | :torn_piece(_) {
+      asked_at_last_word = mesh.counts.requests
+    }
+
+    expect not mesh.held_by(2).has(older.label)
+  }
+
+  // The holder has gone for good, and the valve never stays up for long.
+  for _ in 0..25 {
+    mesh.switch_off(2)
+    mesh.run(1s)
+    mesh.switch_on(2)
+    mesh.run(Int(uptime_in_ms) * 1ms)
+  }
+
+  expect mesh.counts.requests - asked_at_last_word == 20
+  mesh.set_crashes(Crashes {})
+  mesh.deliver(2, 1, :piece(older.pieces[0]))
+  expect mesh.held_by(2).has(older.label)
+}
