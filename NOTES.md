@@ -20,14 +20,15 @@ None.
     that it was copied from doesn't change.
 11. The farmer is told whenever a load is empty, or drops the schedule waiting at that valve, and
     whenever a farm settles with valves left out.
-12. A start costs a valve no good piece that it would otherwise have kept, except as the other rules
-    say.
+12. Neither a start nor a restart costs a valve good pieces that it would otherwise have kept, except
+    as the other rules say.
 
 ## Other rules
 - A valve starts with schedule 0, which waters nothing.
 - A valve speaks after seven quiet rounds in a row, even if enough neighbors have just said the same
   thing. Otherwise two valves that are the only bridge between two fields could be hushed for ever.
-- A valve stops asking after 20 unanswered requests, until it hears a holder again.
+- A valve stops asking after 20 unanswered requests, until it hears a holder again. The count goes
+  on through restarts, and a power cut never spoils it.
 - An older schedule may overwrite saved pieces of the newest, once its holder has gone silent for
   those 20 requests. So holders of two long schedules that come and go by turns undo each other's
   work.
@@ -38,7 +39,8 @@ None.
   while its replacement is arriving ahead of time, the replacement is fetched afresh.
 - A start sets off no chatter: valves that agreed before it still agree.
 - A waiting schedule that was replaced or dropped doesn't start at that valve, even after a crash.
-- A valve that never stays up for half a second says nothing.
+- A valve that never stays up for half a second announces nothing. It does go on with a fetch that it
+  had begun: a request that fell due while it had no power goes out as it restarts.
 - A load restarts a valve that has crashed, even if it's then refused, and even if that's because its
   `like` names no schedule. A load is never torn.
 - A load that's refused still takes the waterings before it, so the next `load` doesn't get them.

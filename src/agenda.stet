@@ -10,7 +10,7 @@ import ./flash { Flash, Page }
 import ./schedule { Label, Piece, Schedule, Start }
 import ./store { Store }
 
-// All that a valve keeps through a crash.
+// The schedules and pieces that a valve keeps through a crash.
 pub data Saved { chips: [Flash; 2] = [Flash {}, Flash {}] }
 
 // Names a valve's schedules.

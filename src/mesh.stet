@@ -1,12 +1,12 @@
 // Runs a farm's valves on the simulated radio, one event at a time. The seed decides everything.
 import random { Rng }
-import ./agenda { Agenda, Holding, Saved }
+import ./agenda { Agenda, Holding }
 import ./farm { Farm }
 import ./power_cut
 import ./radio { Percent, Radio }
 import ./referee { Breach, Referee }
 import ./schedule { Schedule, Start, ValveId, Version, Watering }
-import ./valve { Message, Valve }
+import ./valve { Memory, Message, Valve }
 
 // How valves crash by themselves. Both times are averages.
 pub data Crashes {
@@ -18,7 +18,7 @@ pub data Crashes {
 pub type Period = Duration where it >= 1ms
 
 // A valve that has crashed restarts by itself, and one that's off stays off.
-type State = up(Valve) | crashed(Saved) | off(Saved)
+type State = up(Valve) | crashed(Memory) | off(Memory)
 
 // An event is queued again whenever its time moves, so only those at the times here count.
 type Node { state: State, held: Holding, wake_at: Duration? = none, flip_at: Duration? = none }
@@ -62,7 +62,7 @@ pub fn Mesh.new(take farm: Farm, seed: Int) -> Mesh {
   claim if Referee.see_running failed _ { fails Breach }
 
   blank = Holding { running: Schedule.blank().label }
-  nodes = List.filled_by(farm.size(), _ => Node { state: :off(Saved {}), held: blank })
+  nodes = List.filled_by(farm.size(), _ => Node { state: :off(Memory {}), held: blank })
   var mesh = Mesh { farm, nodes, rng: random.new(seed) }
   for id in 1..=mesh.farm.size() { mesh.switch_on(id) }
   mesh
@@ -115,7 +115,7 @@ pub fn Mesh.set_crashes(edit self, crashes: Crashes) {
 }
 
 pub fn Mesh.switch_off(edit self, id: ValveId) {
-  @nodes[id - 1].state = :off(@nodes[id - 1].saved())
+  @nodes[id - 1].state = :off(@nodes[id - 1].memory())
   @plan_flip(id)
 }
 
@@ -123,7 +123,7 @@ pub fn Mesh.switch_off(edit self, id: ValveId) {
 pub fn Mesh.switch_on(edit self, id: ValveId) {
   edit node = @nodes[id - 1]
   if node.state is :up(_) { return }
-  valve = Valve.boot(id, node.saved(), @now, random.new(@rng.next()))
+  valve = Valve.boot(id, node.memory(), @now, random.new(@rng.next()))
   @referee.see_running(id, valve.agenda.running(), @now)
   node.state = :up(valve)
   node.wake_at = none
@@ -194,42 +194,42 @@ fn Mesh.queue(edit self, at: Duration, valve: ValveId, take happening: Happening
 
 fn Mesh.deliver(edit self, id: ValveId, from: ValveId, message: Message) {
   :up(valve) = edit @nodes[id - 1].state else return
-  var saved_before: Saved? = none
+  var memory_before: Memory? = none
   if message is :piece(piece) and radio.happens(@crashes.tears, edit @rng) {
     valve.prepare_to_save(@now, from, piece)
-    saved_before = valve.agenda.saved()
+    memory_before = valve.memory()
   }
 
   valve.receive(@now, from, message)
-  if saved_before is some(before) and before != valve.agenda.saved() {
+  if memory_before is some(before) and before.saved != valve.agenda.saved() {
     @counts.tears += 1
-    torn = power_cut.tear_chips(before, valve.agenda.saved(), edit @rng)
+    torn = power_cut.tear_chips(before.saved, valve.agenda.saved(), edit @rng)
 
     // The piece may have been the last one, and saved just in time.
     @nodes[id - 1].held = Agenda.open(torn, @now).holding
-    @crash(id, torn)
+    @crash(id, Memory { ..before, saved: torn })
   } else {
     @follow_up(id)
   }
 }
 
-fn Node.saved(self) -> Saved {
+fn Node.memory(self) -> Memory {
   match @state {
-    :up(valve) => valve.agenda.saved()
-    :crashed(saved) | :off(saved) => saved
+    :up(valve) => valve.memory()
+    :crashed(memory) | :off(memory) => memory
   }
 }
 
-fn Mesh.crash(edit self, id: ValveId, take saved: Saved) {
+fn Mesh.crash(edit self, id: ValveId, take memory: Memory) {
   @counts.crashes += 1
-  @nodes[id - 1].state = :crashed(saved)
+  @nodes[id - 1].state = :crashed(memory)
   @plan_flip(id)
 }
 
 fn Mesh.flip(edit self, id: ValveId) {
   node = @nodes[id - 1]
   if node.flip_at != @now { return }
-  if node.state is :up(_) { @crash(id, node.saved()) } else { @switch_on(id) }
+  if node.state is :up(_) { @crash(id, node.memory()) } else { @switch_on(id) }
 }
 
 // Returns how long a valve stays in that state before it flips, or none if it never does.

@@ -124,8 +124,8 @@ test "a tear can leave the last piece saved, lost or garbled, and only a saved o
     mesh.deliver(2, 1, :piece(next.pieces[0]))
     expect mesh.nodes[1].state is :crashed(_) and mesh.counts.tears == 1
 
-    pieces =
-      mesh.nodes[1].saved().chips[0].banks.flat_map(bank => bank.pages.map((_, page) => page.piece))
+    pieces = mesh.nodes[1].memory().saved.chips[0].banks
+      .flat_map(bank => bank.pages.map((_, page) => page.piece))
     is_saved = pieces.has(next.pieces[0])
     if is_saved { saved += 1 } else if pieces == previous.pieces { lost += 1 } else { garbled += 1 }
     mesh.run(1m)
@@ -143,7 +143,8 @@ test "a farm isn't settled while its only holder is down from saving the last pi
     mesh.switch_off(1)
     mesh.set_crashes(Crashes { tears: 100 })
     mesh.deliver(2, 1, :piece(sample(1, 1).pieces[0]))
-    if not mesh.nodes[1].saved().chips[0].banks.any(bank => bank.schedule() == sample(1, 1)) {
+    if not mesh.nodes[1].memory().saved.chips[0].banks
+        .any(bank => bank.schedule() == sample(1, 1)) {
       continue
     }
 
@@ -192,7 +193,7 @@ test "a new average takes effect at once, and only for the valves that are waiti
   next = Crashes { uptime: each(100h, 1ms), downtime: each(100h, 1ms), tears: each(0, 50) }
   var mesh = Mesh.new(Farm.new(2, 1), 1)
   mesh.set_crashes(was)
-  mesh.crash(2, Saved {})
+  mesh.crash(2, Memory {})
   planned = mesh.nodes.map(node => node.flip_at)
 
   mesh.set_crashes(next)
@@ -268,7 +269,7 @@ test "a valve waters at its time of day, on every day, but not while it has no p
   mesh.run(1ms)
   expect mesh.is_open(2) == true and mesh.is_open(1) == false
 
-  mesh.crash(2, mesh.nodes[1].saved())
+  mesh.crash(2, mesh.nodes[1].memory())
   expect mesh.is_open(2) is none
   mesh.run(30m - 1ms)
   expect mesh.is_open(2) == true
@@ -279,18 +280,18 @@ test "a valve waters at its time of day, on every day, but not while it has no p
 test "a load restarts a valve that has crashed, even if it's refused, and is never torn" {
   var mesh = Mesh.new(Farm.new(1, 1), 1)
   mesh.set_crashes(Crashes { tears: 100 })
-  mesh.crash(1, mesh.nodes[0].saved())
+  mesh.crash(1, mesh.nodes[0].memory())
   mesh.load_sample(1, 2, 3)
   expect mesh.all_hold(sample(2, 3))
 
-  mesh.crash(1, mesh.nodes[0].saved())
+  mesh.crash(1, mesh.nodes[0].memory())
   expect mesh.load(1, 1, []) == :not_newer and mesh.all_hold(sample(2, 3))
 }
 
 test "a path leads through a valve that has crashed, and not through one that's off" {
   var mesh = Mesh.new(Farm.new(3, 1), 1)
   mesh.load_sample(1, 1, 1)
-  mesh.crash(2, mesh.nodes[1].saved())
+  mesh.crash(2, mesh.nodes[1].memory())
   expect mesh.behind() == [2, 3]
 
   // It was due to restart, and now stays off.
@@ -374,7 +375,7 @@ test "a tear in a schedule for later costs an urgent one no piece, even after a 
   mesh.set_crashes(Crashes { tears: 100 })
   mesh.deliver(2, 1, :piece(sample(10, each(1, 9), start: 24h).pieces[0]))
   expect mesh.counts.tears == 1
-  expect Agenda.open(mesh.nodes[1].saved(), mesh.now).missing(urgent.label, 16) == [8]
+  expect Agenda.open(mesh.nodes[1].memory().saved, mesh.now).missing(urgent.label, 16) == [8]
 }
 
 // No valve breaks a rule by itself, so the next four tests tamper with one.
@@ -408,7 +409,7 @@ test "the referee stops a run in which a valve restarts without the schedule tha
 
   // Valve 1 had it from the farmer, and valve 2 by radio.
   id = each(1, 2)
-  mesh.crash(id, Saved {})
+  mesh.crash(id, Memory {})
   expect mesh.run(1m) fails :went_back(id, 1, 0)
 }
 
@@ -485,7 +486,7 @@ test "whatever happens, the newest schedule ends up everywhere and the farm goes
 }
 
 fn Mesh.labels_in_flash(self) -> List<Holding> {
-  @nodes.map(node => Agenda.open(node.saved(), @now).holding)
+  @nodes.map(node => Agenda.open(node.memory().saved, @now).holding)
 }
 
 // A slow model of `behind`, which reads the flash and passes each label on a hop at a time.

@@ -36,7 +36,11 @@ pub fn Message.agrees_with(self, own: Holding, now: Duration) -> Bool {
 }
 
 // The schedule that a valve is asking for, and the neighbor that was last heard to hold it.
-data Fetch { label: Label, holder: ValveId, ask_at: Duration, unanswered: Size = 0 }
+pub data Fetch { label: Label, holder: ValveId, ask_at: Duration, unanswered: Size = 0 }
+
+// All that a valve keeps through a crash. The fetch is kept so that a restart neither cuts short
+// its patience nor renews it.
+pub data Memory { saved: Saved = Saved {}, fetch: Fetch? = none }
 
 pub type Valve {
   pub readonly id: ValveId,
@@ -52,15 +56,22 @@ pub type Valve {
     not (old @agenda.holding).running.is_newer_than(@agenda.holding.running)
   }
 
-// The flash is all that a valve has left after a crash.
-pub fn Valve.boot(id: ValveId, take saved: Saved, now: Duration, take rng: Rng) -> Valve {
-  claim identical(result.agenda, Agenda.open(old saved, now))
+pub fn Valve.boot(id: ValveId, take memory: Memory, now: Duration, take rng: Rng) -> Valve {
+  claim identical(result.agenda, Agenda.open((old memory).saved, now))
   claim result.timer.has_begun_by(now)
   claim every ally: ValveId { result.timer.will_speak_by(now + 1s, ally) }
 
   timer = Timer.start(now, edit rng)
-  Valve { id, agenda: Agenda.open(saved, now), timer, rng }
+  var valve = Valve { id, agenda: Agenda.open(take memory.saved, now), timer, rng }
+
+  // A request that fell due meanwhile goes out at once, so even a valve that's never up for long
+  // gets through its 20.
+  valve.fetch = memory.fetch.map(fetch => Fetch { ..fetch, ask_at: max(fetch.ask_at, now) })
+  valve.drop_stale_work()
+  valve
 }
+
+pub fn Valve.memory(self) -> Memory { Memory { saved: @agenda.saved(), fetch: @fetch } }
 
 pub fn Valve.holding(self) -> Holding { @agenda.holding }
 

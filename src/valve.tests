@@ -2,7 +2,7 @@ import random
 import ./samples { sample }
 
 fn valve_running(schedule: Schedule) -> Valve {
-  var valve = Valve.boot(1, Saved {}, 0s, random.new(1))
+  var valve = Valve.boot(1, Memory {}, 0s, random.new(1))
   expect valve.load(0s, schedule)
   valve
 }
@@ -147,15 +147,13 @@ test "crashes between the pieces don't make a valve need any of them twice" (
   seed: u32,
   lengths: [Length; 4],
 ) {
-  var valve = Valve.boot(1, Saved {}, 0s, random.new(1)), rng = random.new(seed)
+  var valve = Valve.boot(1, Memory {}, 0s, random.new(1)), rng = random.new(seed)
   for at, length in lengths {
     next = sample(at + 1, length)
     var pieces = copy next.pieces
     rng.shuffle(edit pieces)
     for piece in pieces {
-      if rng.below(3) == 0 {
-        valve = Valve.boot(1, valve.agenda.saved(), 0s, random.new(1))
-      }
+      if rng.below(3) == 0 { valve = Valve.boot(1, valve.memory(), 0s, random.new(1)) }
 
       expect valve.holding().running.version == at
       valve.receive(0s, 7, :piece(piece))
@@ -284,6 +282,23 @@ test "word of another schedule, or from a neighbor that's also asking, doesn't k
   }
 
   expect asked == 20
+}
+
+test "after a restart, a valve asks the same holder, and no sooner than it would have" {
+  next = sample(2, 2)
+  var valve = valve_running(sample(1, 1))
+  valve.receive(0s, 7, :piece(next.pieces[0]))
+  valve = Valve.boot(1, valve.memory(), 0s, random.new(1))
+  expect requests_in(valve.run_until(249ms)) == []
+  expect requests_in(valve.run_until(750ms)).first()
+    == Request { to: 7, label: next.label, indexes: [1] }
+}
+
+test "a valve doesn't go on asking for a schedule that a start passed while it was off" {
+  var valve = valve_with(sample(1, 1), sample(3, 1, start: 1h))
+  valve.receive(0s, 7, announcing(sample(2, 1)))
+  valve = Valve.boot(1, valve.memory(), 1h, random.new(1))
+  expect requests_in(valve.run_until(2h)) == []
 }
 
 test "the farmer's schedule needs a higher number" {
