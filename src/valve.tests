@@ -386,3 +386,14 @@ test "at a start, a valve stops sending and asking for lower schedules, but not 
   said = valve.run_until(1m)
   expect requests_in(said) == [] and pieces_in(said) == waiting.pieces
 }
+
+test "a start that interrupts a fetch doesn't let an older schedule overwrite its pieces" {
+  (soon, older) = (sample(5, 1, start: each(1s, 24h)), sample(8, 2, start: 24h))
+  newest = sample(10, 2, start: 24h)
+  var valve = valve_running(sample(1, 1))
+  valve.receive(0s, 7, :piece(newest.pieces[0]))
+  _ = valve.run_until(1s)
+  valve.receive(1s, 8, :piece(soon.pieces[0]))
+  valve.receive(1s, 9, :piece(older.pieces[0]))
+  expect valve.agenda.missing(newest.label, 16) == [1]
+}
