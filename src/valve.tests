@@ -397,3 +397,41 @@ test "a start that interrupts a fetch doesn't let an older schedule overwrite it
   valve.receive(1s, 9, :piece(older.pieces[0]))
   expect valve.agenda.missing(newest.label, 16) == [1]
 }
+
+type Pick = Int where 0 <= it <= 3
+type Knock = newest(Pick) | other(Pick, Bool) | run(u8) | restart
+
+test "the newest schedule's pieces go only after 20 unanswered requests, whatever comes between" (
+  starts: [Pick; 4],
+  knocks: List<Knock>,
+) {
+  newest = sample(10, 5, start: each(0s, 3s, 24h))
+  others = List.filled_by(4, at => sample(at + 1, 2, start: [0s, 2s, 20s, 24h][starts[at]]))
+  var valve = Valve.boot(1, Memory {}, 0s, random.new(1)), now = 0s
+  var unanswered = 0, has_waited = false
+  for knock in knocks {
+    lacked = valve.agenda.missing(newest.label, 16).size
+    match knock {
+      :newest(index) => {
+        valve.receive(now, 7, :piece(newest.pieces[index]))
+        unanswered = 0
+        if valve.agenda.missing(newest.label, 16).size < lacked { has_waited = false }
+      }
+      :other(pick, is_last) => {
+        valve.receive(now, 8, :piece(others[pick].pieces[if is_last { 1 } else { 0 }]))
+        expect has_waited or valve.agenda.missing(newest.label, 16).size <= lacked
+      }
+      :run(tenths) => {
+        now += Int(tenths) * 100ms
+        unanswered += requests_in(valve.run_until(now)).count(asked => asked.label == newest.label)
+        expect unanswered <= 20
+        if unanswered == 20 { has_waited = true }
+      }
+      :restart => valve = Valve.boot(1, valve.memory(), now, random.new(1))
+    }
+  }
+
+  // It still gives up on them all in the end.
+  _ = valve.run_until(now + 1m)
+  expect requests_in(valve.run_until(now + 1h)) == []
+}
