@@ -32,8 +32,9 @@ None.
 - An older schedule may overwrite saved pieces of the newest, once its holder has gone silent for
   those 20 requests. So holders of two long schedules that come and go by turns undo each other's
   work.
-- A schedule that has started and one that's still to start are saved apart. If that leaves no room
-  for two that have started, one that began to arrive before its start gives way, or else the older.
+- A schedule that has started and one that's still to start are saved apart. If one for later needs
+  room that two started ones have, one that began to arrive before its start gives way, or else the
+  older.
 - A valve fetches one schedule at a time. One whose start has come goes first, whatever its number.
 - A schedule's saved pieces still count when its own start comes. But if the waiting schedule starts
   while its replacement is arriving ahead of time, the replacement is fetched afresh.

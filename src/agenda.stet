@@ -179,40 +179,42 @@ pub fn Agenda.make_room_for(edit self, piece: Piece) {
   if not @wants(piece.label) { return }
   for displaced in @stores[1 - @active].spare_bank().displaced_by(piece) {
     if not @wants(displaced) { continue }
-    if displaced.start <= @now < piece.label.start { @move_across(displaced) }
     if piece.label.start <= @now < displaced.start { @move_across(piece.label) }
+    if displaced.start <= @now < piece.label.start and not @gives_way(displaced) {
+      @move_across(displaced)
+    }
   }
 }
 
-// Moves a started schedule's pieces to the running store, unless better ones are in their way.
-// They're all copied before any is erased, so a power cut leaves one store or the other with all.
+// Moves a started schedule's pieces to the running store. They're all copied before any is erased,
+// so a power cut leaves one store or the other with all of them.
 fn Agenda.move_across(edit self, label: Label) {
   claim @holding == old @holding and @now == old @now
 
   (from, to) = (1 - @active, @active)
   if not @stores[from].has_more_of(label, @stores[to]) { return }
-  is_blocked = @stores[from].spare_bank().pages.any(
-    (index, page) => page.piece.label == label
-      and @stores[to].spare_bank().pages.get(index) is some(rival)
-      and @outranks(rival, page)
-  )
-  if is_blocked { return }
-
   @stores.edit_two(from, to, (source, target) => {
     target.copy_pieces_of(label, source)
     source.drop_pieces_of(label)
   })
 }
 
-// Of two wanted schedules that have started, one that came early gives way, or else the older.
+// Returns whether moving that schedule would overwrite a started one that has more right to stay.
+fn Agenda.gives_way(self, label: Label) -> Bool {
+  in_the_way = @stores[@active].spare_bank()
+  @stores[1 - @active].spare_bank().pages.any((index, page) => {
+    page.piece.label == label
+      and in_the_way.pages.get(index) is some(rival)
+      and @outranks(rival, page)
+  })
+}
+
+// A piece that came early gives way to one that didn't. Otherwise the older does.
 fn Agenda.outranks(self, rival: Page, page: Page) -> Bool {
   label = rival.piece.label
   if label == page.piece.label or label.start > @now or not @wants(label) { return false }
-  if rival.is_early == page.is_early {
-    label.is_newer_than(page.piece.label)
-  } else {
-    page.is_early
-  }
+  if rival.is_early != page.is_early { return page.is_early }
+  label.is_newer_than(page.piece.label)
 }
 
 // Returns whether that piece of a wanted schedule has been saved.

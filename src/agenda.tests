@@ -70,6 +70,7 @@ test "a replacement that was fetched afresh keeps its new pieces through a secon
 test "a schedule whose own start has come stops overwriting one for later, and keeps its pieces" {
   (soon, later) = (sample(5, 3, start: 1h), sample(10, 3, start: 9h))
   var agenda = agenda_with([])
+  if each(false, true) { expect agenda.add(sample(1, 3).pieces[1]) }
   expect agenda.add(soon.pieces[1]) and agenda.add(later.pieces[0])
   agenda.advance(1h)
   expect agenda.add(soon.pieces[0]) and agenda.add(soon.pieces[2]) and agenda.running() == soon
@@ -191,6 +192,7 @@ data Arrival { label: Label, at: Duration }
 // one schedule that has started and one that hasn't. Given more, one that came early gives way.
 fn may_displace(next: Label, lost: Label, arrivals: [Arrival], now: Duration) -> Bool {
   if (next.start <= now) == (lost.start <= now) { return next != lost }
+  if lost.start > now { return false }
   came_early = arrivals.any(came => came.label == lost and came.at < lost.start)
   arrivals.any(
     came => came.label != next
