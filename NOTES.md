@@ -35,7 +35,8 @@ None.
 - A schedule that has started and one that's still to start are saved apart. If one for later needs
   room that two started ones have, one that began to arrive before its start gives way, or else the
   older.
-- A valve fetches one schedule at a time. One whose start has come goes first, whatever its number.
+- A valve fetches one schedule at a time. One whose start has come goes first, whatever its number. If
+  it interrupts one for later, that one goes on afterwards, with what was left of its 20 requests.
 - A schedule's saved pieces still count when its own start comes. But if the waiting schedule starts
   while its replacement is arriving ahead of time, the replacement is fetched afresh.
 - A start sets off no chatter: valves that agreed before it still agree.

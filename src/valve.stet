@@ -38,9 +38,9 @@ pub fn Message.agrees_with(self, own: Holding, now: Duration) -> Bool {
 // The schedule that a valve is asking for, and the neighbor that was last heard to hold it.
 pub data Fetch { label: Label, holder: ValveId, ask_at: Duration, unanswered: Size = 0 }
 
-// All that a valve keeps through a crash. The fetch is kept so that a restart neither cuts short
+// All that a valve keeps through a crash. The fetches are kept so that a restart neither cuts short
 // its patience nor renews it.
-pub data Memory { saved: Saved = Saved {}, fetch: Fetch? = none }
+pub data Memory { saved: Saved = Saved {}, fetch: Fetch? = none, paused: Fetch? = none }
 
 pub type Valve {
   pub readonly id: ValveId,
@@ -48,6 +48,7 @@ pub type Valve {
   timer: Timer,
   rng: Rng,
   fetch: Fetch? = none,
+  paused: Fetch? = none,  // A schedule that has started interrupted this fetch of one for later.
   owed: List<(Label, Size)> = [],  // Neighbors have asked for these pieces of its schedules.
   send_at: Duration = 0s,
 }
@@ -67,11 +68,14 @@ pub fn Valve.boot(id: ValveId, take memory: Memory, now: Duration, take rng: Rng
   // A request that fell due meanwhile goes out at once, so even a valve that's never up for long
   // gets through its 20.
   valve.fetch = memory.fetch.map(fetch => Fetch { ..fetch, ask_at: max(fetch.ask_at, now) })
+  valve.paused = memory.paused
   valve.drop_stale_work()
   valve
 }
 
-pub fn Valve.memory(self) -> Memory { Memory { saved: @agenda.saved(), fetch: @fetch } }
+pub fn Valve.memory(self) -> Memory {
+  Memory { saved: @agenda.saved(), fetch: @fetch, paused: @paused }
+}
 
 pub fn Valve.holding(self) -> Holding { @agenda.holding }
 
@@ -200,12 +204,19 @@ fn Valve.advance(edit self, now: Duration) {
   was_waiting = @holding().waiting is not none
   @agenda.advance(now)
   if was_waiting and @holding().waiting is none { @drop_stale_work() }
+
+  // Once its own start has come, a paused schedule may go first again.
+  if @paused is some(paused) and not @is_fetching_before(paused.label, @agenda.now) { @end_fetch() }
 }
 
 // A schedule whose start has come is fetched first, so that a long one for next week doesn't hold
 // up an urgent one. Otherwise the newer one is.
 fn goes_before(a: Label, b: Label, now: Duration) -> Bool {
   if (a.start <= now) == (b.start <= now) { a.is_newer_than(b) } else { a.start <= now }
+}
+
+fn Valve.is_fetching_before(self, label: Label, now: Duration) -> Bool {
+  @fetch is some(fetch) and goes_before(fetch.label, label, now)
 }
 
 fn Valve.hear_holder(edit self, now: Duration, holder: ValveId, label: Label) {
@@ -221,11 +232,24 @@ fn Valve.hear_holder(edit self, now: Duration, holder: ValveId, label: Label) {
 
   if not @agenda.wants(label) { return }
   if edit @fetch is some(fetch) and not goes_before(label, fetch.label, @agenda.now) {
-    if label == fetch.label { fetch = Fetch { ..fetch, holder, unanswered: 0 } }
+    fetch.renew(holder, label)
+    if edit @paused is some(paused) { paused.renew(holder, label) }
     return
   }
 
+  if @fetch is some(fetch) and label.start <= @agenda.now < fetch.label.start { @paused = fetch }
   @fetch = Fetch { label, holder, ask_at: now + ask_wait(edit @rng) }
+}
+
+fn Fetch.renew(edit self, holder: ValveId, label: Label) {
+  if label == @label { self = Fetch { ..self, holder, unanswered: 0 } }
+}
+
+// The paused fetch goes on with the patience that it had left. If it were forgotten, an older
+// schedule could overwrite its pieces at once.
+fn Valve.end_fetch(edit self) {
+  @fetch = @paused.take()
+  if edit @fetch is some(fetch) { fetch.ask_at = @agenda.now + ask_wait(edit @rng) }
 }
 
 fn Valve.hear_piece(edit self, now: Duration, piece: Piece) {
@@ -265,7 +289,8 @@ fn Valve.begin_new_schedule(edit self, now: Duration) {
 fn Valve.drop_stale_work(edit self) {
   holding = @holding()
   @owed.retain(((label, _)) => holding.has(label))
-  if @fetch is some(fetch) and not @agenda.wants(fetch.label) { @fetch = none }
+  if @paused is some(paused) and not @agenda.wants(paused.label) { @paused = none }
+  if @fetch is some(fetch) and not @agenda.wants(fetch.label) { @end_fetch() }
 }
 
 fn ask_wait(edit rng: Rng) -> Duration { rng.between(min_ask_wait_ms, max_ask_wait_ms) * 1ms }
@@ -319,7 +344,7 @@ fn Valve.next_request(edit self, now: Duration) -> Request? {
   edit fetch = try @fetch
   if now < fetch.ask_at { return none }
   if fetch.unanswered >= max_unanswered {
-    @fetch = none
+    @end_fetch()
     return none
   }
 

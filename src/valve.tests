@@ -398,6 +398,18 @@ test "a start that interrupts a fetch doesn't let an older schedule overwrite it
   expect valve.agenda.missing(newest.label, 16) == [1]
 }
 
+test "a paused fetch goes on when the other is done, or when its own start puts it first" {
+  (urgent, later) = (sample(5, 2), sample(10, 2, start: 3s))
+  var valve = valve_running(sample(1, 1))
+  valve.receive(0s, 7, :piece(later.pieces[0]))
+  valve.receive(0s, 8, :piece(urgent.pieces[0]))
+  if each(false, true) { valve = Valve.boot(1, valve.memory(), 0s, random.new(1)) }
+  expect requests_in(valve.run_until(2s)).all(request => request.label == urgent.label)
+  if each(false, true) { valve.receive(2s, 8, :piece(urgent.pieces[1])) }
+  asked = requests_in(valve.run_until(1h)).filter(request => request.label == later.label)
+  expect asked == List.filled(20, Request { to: 7, label: later.label, indexes: [1] })
+}
+
 type Pick = Int where 0 <= it <= 3
 type Knock = newest(Pick) | other(Pick, Bool) | run(u8) | restart
 

@@ -20,10 +20,6 @@ spec fn Valve.is_ready_for(self, next: Schedule, until: Duration) -> Bool {
     and not @is_fetching_before(next.label, until)
 }
 
-spec fn Valve.is_fetching_before(self, label: Label, now: Duration) -> Bool {
-  @fetch is some(fetch) and goes_before(fetch.label, label, now)
-}
-
 // The message announces the valve's own schedules.
 fn Valve.is_echo(self, message: Message) -> Bool {
   message is :announce(_) and message.agrees_with(@holding(), @agenda.now)
