@@ -175,21 +175,40 @@ fn Agenda.side_for(self, label: Label) -> Side {
 // Keeps a schedule that has started and one for later from overwriting each other.
 pub fn Agenda.make_room_for(edit self, piece: Piece) {
   claim @holding == old @holding and @now == old @now
+  claim @keeps_pieces_of(piece.label, old self)
+  claim if old @has(piece.label, piece.index) { identical(self, old self) }
 
-  if not @wants(piece.label) { return }
-  for displaced in @stores[1 - @active].spare_bank().displaced_by(piece) {
-    if not @wants(displaced) { continue }
-    if piece.label.start <= @now < displaced.start { @move_across(piece.label) }
-    if displaced.start <= @now < piece.label.start and not @gives_way(displaced) {
-      @move_across(displaced)
-    }
+  label = piece.label
+  displaced = @stores[1 - @active].spare_bank().displaced_by(piece)
+  if displaced.is_empty() or not @wants(label) or @has(label, piece.index) { return }
+  for lost in displaced {
+    invariant @holding == old @holding and @now == old @now and @keeps_pieces_of(label, old self)
+
+    if not @wants(lost) { continue }
+    if label.start <= @now < lost.start { @move_across(label) }
+    if lost.start <= @now < label.start and not @gives_way(lost) { @move_across(lost) }
+  }
+}
+
+// It has the same pieces of that schedule as `before` did, in one store or the other.
+spec fn Agenda.keeps_pieces_of(self, label: Label, before: Agenda) -> Bool {
+  bank = @stores[@side_for(label)].spare_bank()
+  was = before.stores[before.side_for(label)].spare_bank()
+  every index: Int {
+    bank.has(label, index) == was.has(label, index)
+      and if bank.has(label, index) { bank.pages[index] == was.pages[index] }
   }
 }
 
 // Moves a started schedule's pieces to the running store. They're all copied before any is erased,
 // so a power cut leaves one store or the other with all of them.
 fn Agenda.move_across(edit self, label: Label) {
+  proved require label.start <= @now
   claim @holding == old @holding and @now == old @now
+  claim @keeps_pieces_of(label, old self)
+  claim every later: Label {
+    if later.start > @now { @keeps_pieces_of(later, old self) }
+  }
 
   (from, to) = (1 - @active, @active)
   if not @stores[from].has_more_of(label, @stores[to]) { return }
@@ -274,6 +293,19 @@ pub fn Agenda.add(edit self, piece: Piece) -> Bool {
 
   if not @wants(piece.label) { return false }
   @make_room_for(piece)
+  @save(piece)
+}
+
+fn Agenda.save(edit self, piece: Piece) -> Bool {
+  proved require @wants(piece.label)
+  claim @now == old @now
+  claim result == not old @has(piece.label, piece.index)
+  claim if not result { identical(self, old self) }
+  claim @holding == old @holding or @holding == (old @holding).after_taking(piece.label, @now)
+  claim every next: Schedule {
+    if old @is_ready_for(next) and next.has(piece) { @has_gained(old self, next, piece) }
+  }
+
   side = @side_for(piece.label)
   is_saved = @stores[side].add(piece, is_early: piece.label.start > @now)
   @active = side_to_run(@stores, @active, @now)

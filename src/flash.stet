@@ -32,6 +32,8 @@ pub fn Bank.write(edit self, piece: Piece, is_early: Bool = false) {
     index == piece.index or @pages.get(index) == (old @pages).get(index)
   }
 
+  claim @has_any(piece.label) and @count_of(piece.label) >= (old self).count_of(piece.label)
+
   // It can't fill the bank with some other schedule.
   claim if @full_label() is some(full) { full == piece.label or (old self).has_all(full) }
 
@@ -60,6 +62,17 @@ pub fn Bank.keep_pages_newer_than(edit self, label: Label) {
 
 // Copies that schedule's pages from the other bank, in place of any that it had.
 pub fn Bank.copy_pages_of(edit self, label: Label, other: Bank) {
+  claim every index: Int {
+    @pages.get(index)
+      == if other.has(label, index) {
+        other.pages.get(index)
+      } else if (old self).has(label, index) {
+        none
+      } else {
+        (old @pages).get(index)
+      }
+  }
+
   @drop_pages_of(label)
   for index, page in other.pages {
     if page.piece.label == label { @pages[index] = page }
@@ -67,6 +80,10 @@ pub fn Bank.copy_pages_of(edit self, label: Label, other: Bank) {
 }
 
 pub fn Bank.drop_pages_of(edit self, label: Label) {
+  claim every index: Int {
+    @pages.get(index) == if (old self).has(label, index) { none } else { (old @pages).get(index) }
+  }
+
   @pages.retain((_, page) => page.piece.label != label)
 }
 

@@ -117,13 +117,22 @@ pub fn Store.copy_pieces_of(edit self, label: Label, other: Store) {
   proved require other.wants(label)
   claim @held == old @held
 
+  spec was = @spare_bank()
   @flash.banks[@spare()].copy_pages_of(label, other.spare_bank())
+
+  // It can only be full of what one of the two banks was full of.
+  spec now = @flash.banks[1 - @active]
+  prove if now.full_label() is some(full) {
+    if full == label { other.spare_bank().has_all(full) } else { was.has_all(full) }
+  }
 }
 
 pub fn Store.drop_pieces_of(edit self, label: Label) {
   claim @held == old @held
 
+  spec was = @spare_bank()
   @flash.banks[@spare()].drop_pages_of(label)
+  prove if @flash.banks[1 - @active].full_label() is some(full) { was.has_all(full) }
 }
 
 pub proof fn a_piece_is_missing(store: Store, label: Label) {
@@ -144,6 +153,8 @@ pub spec fn Store.has_gained(self, before: Store, next: Schedule, piece: Piece) 
   @held == next
     or (@held == before.held
       and @is_ready_for(next)
+      and @spare_bank().has_any(next.label)
+      and @spare_bank().count_of(next.label) >= before.spare_bank().count_of(next.label)
       and @has(next.label, piece.index)
       and every index in 0..next.label.piece_count {
         if before.has(next.label, index) { @has(next.label, index) }

@@ -206,17 +206,15 @@ fn Valve.advance(edit self, now: Duration) {
   if was_waiting and @holding().waiting is none { @drop_stale_work() }
 
   // Once its own start has come, a paused schedule may go first again.
-  if @paused is some(paused) and not @is_fetching_before(paused.label, @agenda.now) { @end_fetch() }
+  if @paused is some(paused) and @fetch is some(fetch) {
+    if goes_before(paused.label, fetch.label, @agenda.now) { @end_fetch() }
+  }
 }
 
 // A schedule whose start has come is fetched first, so that a long one for next week doesn't hold
 // up an urgent one. Otherwise the newer one is.
 fn goes_before(a: Label, b: Label, now: Duration) -> Bool {
   if (a.start <= now) == (b.start <= now) { a.is_newer_than(b) } else { a.start <= now }
-}
-
-fn Valve.is_fetching_before(self, label: Label, now: Duration) -> Bool {
-  @fetch is some(fetch) and goes_before(fetch.label, label, now)
 }
 
 fn Valve.hear_holder(edit self, now: Duration, holder: ValveId, label: Label) {
@@ -313,15 +311,15 @@ pub fn Valve.wake(edit self, now: Duration) -> List<Message> {
     match message {
       :announce(holding) => holding == @holding()
       :piece(piece) => @agenda.find(piece.label) is some(whole) and whole.has(piece)
-      :request(request) =>
-        (old @fetch) is some(fetch) and request.label == fetch.label and request.to == fetch.holder
+      :request(request) => (old self).has_fetch(request.label, request.to)
     }
   }
 
   // The waiting schedule starts if it's time, and nothing is written.
   claim @holding() == (old @holding()).at(now) and @agenda.now == max(old @agenda.now, now)
   claim @agenda.is_saved_like(old @agenda)
-  claim if @fetch is some(fetch) { (old @fetch) is some(was) and fetch.label == was.label }
+  claim if @fetch is some(fetch) { (old self).has_fetch(fetch.label, fetch.holder) }
+  claim if @paused is some(paused) { (old self).has_fetch(paused.label, paused.holder) }
   claim if old @timer.has_begun_by(now) { @timer.has_begun_by(now) }
 
   // If it's woken on time, it keeps any deadline to speak, and isn't due again at once.

@@ -11,13 +11,24 @@ spec fn Event.time(self) -> Duration {
 }
 
 // The valve wants this schedule, and has saved no wrong piece of it. Up to that time, neither it
-// nor the waiting one starts, and what the valve is fetching doesn't go before it.
+// nor the waiting one starts, and what the valve is fetching or has paused doesn't go before it.
 spec fn Valve.is_ready_for(self, next: Schedule, until: Duration) -> Bool {
   @agenda.is_ready_for(next)
     and @agenda.now <= until
     and not @agenda.now < next.label.start <= until
     and @holding().at(until) == @holding()
     and not @is_fetching_before(next.label, until)
+    and if @paused is some(paused) { not goes_before(paused.label, next.label, until) }
+}
+
+spec fn Valve.is_fetching_before(self, label: Label, now: Duration) -> Bool {
+  @fetch is some(fetch) and goes_before(fetch.label, label, now)
+}
+
+// It's fetching that schedule from that holder, or has paused doing so.
+spec fn Valve.has_fetch(self, label: Label, holder: ValveId) -> Bool {
+  (@fetch is some(fetch) and fetch.label == label and fetch.holder == holder)
+    or (@paused is some(paused) and paused.label == label and paused.holder == holder)
 }
 
 // The message announces the valve's own schedules.
@@ -184,4 +195,17 @@ pub fn keeps_quiet_for_two(take valve: Valve, first: Heard, second: Heard, woken
   valve.receive(first.at, first.from, first.message)
   valve.receive(second.at, second.from, second.message)
   not valve.wake(woken_at).any(message => message is :announce(_))
+}
+
+// Rule 12: a restart changes neither what a valve is fetching nor how much patience it has left, if
+// it still wants that schedule. A request is put off only for as long as the valve has no power.
+pub proof fn a_restart_keeps_the_fetch(valve: Valve, now: Duration, rng: Rng) {
+  claim if Valve.boot(valve.id, valve.memory(), now, rng) returns restarted {
+    if valve.fetch is some(fetch) and restarted.agenda.wants(fetch.label) {
+      restarted.fetch == Fetch { ..fetch, ask_at: max(fetch.ask_at, now) }
+        and if valve.paused is some(paused) and restarted.agenda.wants(paused.label) {
+          restarted.paused == paused
+        }
+    }
+  }
 }
