@@ -24,8 +24,9 @@ printf 'farm 100 100\nwater 1-10000 06:00 30m\nload 1 at 1\nsettle 1d\n' | refus
   printf 'water 1-5000 06:00 30m\nwater 1 19:00 30m\nload 100001 at 1\n'
 } | refused 200003 25,000,000
 
-printf 'farm 1000 1000\nwater 1-25 06:00 30m\nload 1 at 1\n' | "$PROGRAM" > out
+printf 'farm 1000 1000\nwater 1-25 06:00 30m\nload 1 at 1\noff 1\nsettle 1h\n' | "$PROGRAM" > out
 grep -q 'valve 1 loads schedule 1 (4 pieces)$' out
+grep -q ' 999,999 valves still lack a newer schedule$' out
 
 # These are 25 * 400,013 - (1 + 2 + ... + 25) = 10,000,000 pairs.
 printf 'farm 400013 1 reach 25\nload 1 at 1\n' | "$PROGRAM" > out
