@@ -20,8 +20,8 @@ None.
     that it was copied from doesn't change.
 11. The farmer is told whenever a load is empty, or drops the schedule waiting at that valve, and
     whenever a farm settles with valves left out.
-12. Neither a start nor a restart costs a valve good pieces that it would otherwise have kept, except
-    as the other rules say.
+12. Neither a start nor a restart costs a valve good pieces that it would otherwise have kept,
+    except as the other rules say.
 
 ## Other rules
 - A valve starts with schedule 0, which waters nothing.
@@ -32,17 +32,18 @@ None.
 - An older schedule may overwrite saved pieces of the newest, once its holder has gone silent for
   those 20 requests. So holders of two long schedules that come and go by turns undo each other's
   work.
+- A load at a valve may overwrite its saved pieces.
 - A schedule that has started and one that's still to start are saved apart. If one for later needs
   room that two started ones have, one that began to arrive before its start gives way, or else the
   older.
-- A valve fetches one schedule at a time. One whose start has come goes first, whatever its number. If
-  it interrupts one for later, that one goes on afterwards, with what was left of its 20 requests.
+- A valve fetches one schedule at a time. One whose start has come goes first, whatever its number.
+  If it interrupts one for later, that one goes on afterwards, with the rest of its 20 requests.
 - A schedule's saved pieces still count when its own start comes. But if the waiting schedule starts
   while its replacement is arriving ahead of time, the replacement is fetched afresh.
 - A start sets off no chatter: valves that agreed before it still agree.
 - A waiting schedule that was replaced or dropped doesn't start at that valve, even after a crash.
-- A valve that never stays up for half a second announces nothing. It does go on with a fetch that it
-  had begun: a request that fell due while it had no power goes out as it restarts.
+- A valve that never stays up for half a second announces nothing. It does go on with a fetch that
+  it had begun: a request that fell due while it had no power goes out as it restarts.
 - A load restarts a valve that has crashed, even if it's then refused, and even if that's because its
   `like` names no schedule. A load is never torn.
 - A load that's refused still takes the waterings before it, so the next `load` doesn't get them.
