@@ -87,6 +87,21 @@ test "of two started schedules, the one that came early gives way to one for lat
   expect agenda.missing(urgent.label, 16) == [1]
 }
 
+test "of two started schedules, the older gives way to one for later if neither came early" {
+  (older, newer) = (sample(4, 2), sample(7, 2))
+  (first, second) = each((older, newer), (newer, older))
+  var agenda = agenda_with([sample(1, 1, start: 1h)])
+
+  // The start between them puts the two on different chips.
+  expect agenda.add(first.pieces[0])
+  agenda.advance(1h)
+  expect agenda.add(second.pieces[0])
+  expect agenda.missing(older.label, 16) == [1] and agenda.missing(newer.label, 16) == [1]
+
+  expect agenda.add(sample(10, 2, start: 9h).pieces[0])
+  expect agenda.missing(older.label, 16) == [0, 1] and agenda.missing(newer.label, 16) == [1]
+}
+
 test "the pieces of a schedule that's no longer wanted push out no others" {
   next = sample(7, 2, start: 1h)
   var agenda = agenda_with([sample(5, 1, start: 1h)])

@@ -44,6 +44,22 @@ test "a page that was being filled or erased can be left either way, or garbled"
     == Set.of([Fate.as_it_was, :as_meant, :garbled])
 }
 
+test "a write to either chip can meet every fate, and the other chip isn't touched" {
+  chip = each(0, 1)
+  before = Saved { chips: [flash_with_pieces(1), flash_with_pieces(2)] }
+  var after = copy before, rng = random.new(1), seen = Set<Fate>()
+  after.chips[chip].banks[0].write(sample(3, 1).pieces[0])
+
+  (was, meant) = (before.chips[chip].banks[0].pages, after.chips[chip].banks[0].pages)
+  for _ in 0..100 {
+    torn = tear_chips(before, after, edit rng)
+    expect torn.chips[1 - chip] == before.chips[1 - chip]
+    seen.add(fate_of(torn.chips[chip].banks[0].pages.get(0), was.get(0), meant.get(0)))
+  }
+
+  expect seen == Set.of(Fate.all)
+}
+
 test "garbling can change a page's version, its count of pieces or its waterings" {
   page = flash_with_pieces(1).banks[0].pages[0]
   var rng = random.new(1)

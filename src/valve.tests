@@ -410,6 +410,19 @@ test "a paused fetch goes on when the other is done, or when its own start puts 
   expect asked == List.filled(20, Request { to: 7, label: later.label, indexes: [1] })
 }
 
+test "word from a holder renews a paused fetch, which then makes 20 more requests of that holder" {
+  (urgent, later) = (sample(5, 2), sample(10, 2, start: 24h))
+  var valve = valve_running(sample(1, 1))
+  valve.receive(0s, 7, :piece(later.pieces[0]))
+  expect requests_in(valve.run_until(3s)).size >= 4
+
+  valve.receive(3s, 8, :piece(urgent.pieces[0]))
+  valve.receive(3s, 9, each(announcing(sample(1, 1), later), :piece(later.pieces[0])))
+  valve.receive(3s, 8, :piece(urgent.pieces[1]))
+  expect requests_in(valve.run_until(1h))
+    == List.filled(20, Request { to: 9, label: later.label, indexes: [1] })
+}
+
 type Pick = Int where 0 <= it <= 3
 type Knock = newest(Pick) | other(Pick, Bool) | run(u8) | restart
 
