@@ -9,56 +9,17 @@
 import ./flash { Flash, Page }
 import ./schedule { Label, Piece, Schedule, Start }
 import ./store { Store }
+import ./holding { Holding }
 
 // The schedules and pieces that a valve keeps through a crash.
 pub data Saved { chips: [Flash; 2] = [Flash {}, Flash {}] }
 
-// Names a valve's schedules.
-pub data Holding { running: Label, waiting: Label? = none }
-
-// Returns what it has become by then, if the valve has taken nothing new.
-pub fn Holding.at(self, now: Duration) -> Holding {
-  if @waiting is some(next) and next.start <= now { Holding { running: next } } else { self }
-}
-
-pub fn Holding.has(self, label: Label) -> Bool { label == @running or @waiting == label }
-
-// Returns the schedule that one with that start has to beat.
-pub fn Holding.rival(self, start: Start, now: Duration) -> Label {
-  if start <= now { @at(now).running } else { @waiting else @running }
-}
-
-pub fn Holding.would_take(self, label: Label, now: Duration) -> Bool {
-  label.is_newer_than(@rival(label.start, now))
-}
-
-// One for later replaces the waiting one. One that has started runs, and drops a lower waiting one.
-pub spec fn Holding.after_taking(self, label: Label, now: Duration) -> Holding {
-  if label.start > now { return Holding { running: @running, waiting: label } }
-  stays = @waiting is some(next) and next.is_newer_than(label)
-  Holding { running: label, waiting: if stays { @waiting } else { none } }
-}
-
-// It runs nothing older than `earlier` did, and still has the waiting schedule or a newer one.
-spec fn Holding.is_no_older_than(self, earlier: Holding) -> Bool {
-  not earlier.running.is_newer_than(@running)
-    and if earlier.waiting is some(next) { not next.is_newer_than(@waiting else @running) }
-}
-
-// Returns what two valves have once each has taken what it would from the other.
-pub fn Holding.merged(self, other: Holding) -> Holding {
-  running = if other.running.is_newer_than(@running) { other.running } else { @running }
-  var newest = running
-  if @waiting is some(label) and label.is_newer_than(newest) { newest = label }
-  if other.waiting is some(label) and label.is_newer_than(newest) { newest = label }
-  Holding { running, waiting: if newest == running { none } else { newest } }
-}
-
 type Side = Int where 0 <= it <= 1
 
 pub type Agenda {
-  pub readonly holding: Holding,  // Every message needs this, so it isn't looked up each time.
-  pub readonly now: Duration,     // This is the latest time that it has been told.
+  // Every message needs this, so it isn't looked up each time.
+  pub readonly holding: Holding,
+  pub readonly now: Duration,  // This is the latest time that it has been told.
   active: Side,
   stores: [Store; 2],
 }

@@ -80,7 +80,7 @@ fn load(edit mesh: Mesh, edit loader: Loader, line: Load) {
   }
 
   // This is the schedule that was loaded, or else the one that it had to beat.
-  held = mesh.held_by(id).rival(start, mesh.now)
+  held = mesh.held_by(id).to_beat(start, mesh.now)
   pieces = held.piece_count.with_noun("piece", "pieces")
   empty = if loader.size_of(version) == 0 { ", no waterings" } else { "" }
   wait = if start > mesh.now { ", to start {report.minute(start)}" } else { "" }

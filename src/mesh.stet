@@ -1,12 +1,13 @@
 // Runs a farm's valves on the simulated radio, one event at a time. The seed decides everything.
 import random { Rng }
-import ./agenda { Agenda, Holding }
+import ./agenda { Agenda }
 import ./farm { Farm }
 import ./power_cut
 import ./radio { Percent, Radio }
 import ./referee { Breach, Referee }
 import ./schedule { Schedule, Start, ValveId, Version, Watering }
 import ./valve { Memory, Message, Valve }
+import ./holding { Holding }
 
 // How valves crash by themselves. Both times are averages.
 pub data Crashes {

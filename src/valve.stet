@@ -3,9 +3,10 @@
 part valve_proofs
 
 import random { Rng }
-import ./agenda { Agenda, Holding, Saved }
+import ./agenda { Agenda, Saved }
 import ./schedule { Label, MinuteOfDay, Piece, Schedule, Start, ValveId, Version }
 import ./trickle { Timer }
+import ./holding { Holding }
 
 const pieces_per_request = 16
 const gap_between_pieces = 20ms
@@ -82,7 +83,7 @@ pub fn Valve.holding(self) -> Holding { @agenda.holding }
 pub fn Valve.is_open(self, minute: MinuteOfDay) -> Bool { @agenda.running().opens(@id, minute) }
 
 pub fn Valve.would_load(self, now: Duration, version: Version, start: Start) -> Bool {
-  version > @holding().rival(start, now).version
+  version > @holding().to_beat(start, now).version
 }
 
 // Takes a schedule from the farmer. Returns false unless its number is above the one to beat.
