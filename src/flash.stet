@@ -99,14 +99,16 @@ pub fn Bank.count_of(self, label: Label) -> Int {
   @pages.count((_, page) => page.piece.label == label)
 }
 
-// Returns the schedules that would lose pieces to this one. A piece takes the place of one page,
-// but a schedule's last piece takes the whole bank.
+// Returns the other schedules that would lose pieces to this one. A piece takes the place of one
+// page, but a schedule's last piece takes the whole bank.
 pub fn Bank.displaced_by(self, piece: Piece) -> List<Label> {
   if @lacks_only(piece) {
-    return Set.of(@pages.map((_, page) => page.piece.label)).keys()
+    labels = Set.of(@pages.map((_, page) => page.piece.label)).keys()
+    return labels.filter(label => label != piece.label)
   }
 
-  if @pages.get(piece.index) is some(page) { [page.piece.label] } else { [] }
+  page = @pages.get(piece.index) else return []
+  if page.piece.label == piece.label { [] } else { [page.piece.label] }
 }
 
 fn Bank.lacks_only(self, piece: Piece) -> Bool {

@@ -20,3 +20,13 @@ test "a page is dropped if any field of its piece is spoiled, and the others sta
   bank.drop_spoiled_pages()
   expect bank.pages.keys() == [0, 2]
 }
+
+test "a piece displaces the schedule on its page, a last piece all, and neither its own" {
+  (next, other) = (sample(2, 3), sample(1, 4))
+  var bank = Bank {}
+  for piece in [next.pieces[0], other.pieces[1], other.pieces[3]] { bank.write(piece) }
+  expect next.pieces.map(piece => bank.displaced_by(piece)) == [[], [other.label], []]
+
+  bank.write(next.pieces[1])
+  expect bank.displaced_by(next.pieces[2]) == [other.label]
+}

@@ -13,9 +13,9 @@ pub fn tear_chips(before: Saved, after: Saved, edit rng: Rng) -> Saved {
 // assumes nothing about the order of the writes.
 pub fn tear(before: Flash, after: Flash, edit rng: Rng) -> Flash {
   var torn = copy before
-  for side, edit bank in torn.banks {
-    was = before.banks[side].pages
-    meant = after.banks[side].pages
+  for bank_index, edit bank in torn.banks {
+    was = before.banks[bank_index].pages
+    meant = after.banks[bank_index].pages
     for index in Set.of(was.keys() + meant.keys()) {
       if was.get(index) == meant.get(index) { continue }
       if torn_page(was.get(index), meant.get(index), edit rng) is some(page) {

@@ -19,16 +19,16 @@ fn flash_with_pieces(version: Int) -> Flash {
 }
 
 test "two pages that were being changed meet every pair of fates, and no other page is touched" {
-  side = each(0, 1)
+  bank = each(0, 1)
   before = flash_with_pieces(1)
   var after = copy before, rng = random.new(1), seen = Set<List<Fate>>()
-  for piece in sample(2, 2).pieces { after.banks[side].write(piece) }
+  for piece in sample(2, 2).pieces { after.banks[bank].write(piece) }
 
-  (was, meant) = (before.banks[side].pages, after.banks[side].pages)
+  (was, meant) = (before.banks[bank].pages, after.banks[bank].pages)
   for _ in 0..300 {
     torn = tear(before, after, edit rng)
-    pages = torn.banks[side].pages
-    expect torn.banks[1 - side] == before.banks[1 - side] and pages.get(2) == was.get(2)
+    pages = torn.banks[bank].pages
+    expect torn.banks[1 - bank] == before.banks[1 - bank] and pages.get(2) == was.get(2)
     seen.add([0, 1].map(index => fate_of(pages.get(index), was.get(index), meant.get(index))))
   }
 

@@ -6,16 +6,16 @@
 import ./flash { Bank, Flash }
 import ./schedule { Label, Piece, Schedule }
 
-type Side = Int where 0 <= it <= 1
+type BankIndex = Int where 0 <= it <= 1
 
-pub type Store { pub readonly held: Schedule, pub readonly flash: Flash, active: Side }
+pub type Store { pub readonly held: Schedule, pub readonly flash: Flash, active: BankIndex }
   // A schedule is saved, and passes the check, before it's held.
   claim @flash.banks[@active].schedule() == @held or @held == Schedule.blank()
 
   claim not Schedule.blank().label.is_newer_than(@held.label)
 
   // No newer schedule is left lying whole in the flash, so there's always a piece to ask for.
-  claim every side in 0..2 { not @flash.banks[side].is_full_of_newer_than(@held.label) }
+  claim every bank in 0..2 { not @flash.banks[bank].is_full_of_newer_than(@held.label) }
 
   // The held schedule never goes back, and no call writes to the bank that it was in.
   claim every method {
@@ -38,8 +38,8 @@ pub proof fn a_crash_never_goes_back(store: Store, torn: Flash) {
 }
 
 pub spec fn Store.has_nothing_newer_in(self, torn: Flash) -> Bool {
-  every side in 0..2 {
-    if torn.banks[side].schedule() is some(whole) { not @wants(whole.label) }
+  every bank in 0..2 {
+    if torn.banks[bank].schedule() is some(whole) { not @wants(whole.label) }
   }
 }
 
@@ -54,8 +54,8 @@ pub proof fn a_crash_changes_nothing(store: Store, torn: Flash) {
 
 // Starts from whatever the flash holds, even if the power failed in the middle of a write.
 pub fn Store.open(take flash: Flash) -> Store {
-  claim every side in 0..2 {
-    if (old flash).banks[side].schedule() is some(saved) { not result.wants(saved.label) }
+  claim every bank in 0..2 {
+    if (old flash).banks[bank].schedule() is some(saved) { not result.wants(saved.label) }
   }
 
   (held, active) = newest_in(flash)
@@ -66,18 +66,18 @@ pub fn Store.open(take flash: Flash) -> Store {
   Store { held, flash, active }
 }
 
-fn newest_in(flash: Flash) -> (Schedule, Side) {
+fn newest_in(flash: Flash) -> (Schedule, BankIndex) {
   claim not Schedule.blank().label.is_newer_than(result.0.label)
   claim flash.banks[result.1].schedule() == result.0 or result.0 == Schedule.blank()
-  claim every side in 0..2 {
-    if flash.banks[side].schedule() is some(saved) { not saved.label.is_newer_than(result.0.label) }
+  claim every bank in 0..2 {
+    if flash.banks[bank].schedule() is some(saved) { not saved.label.is_newer_than(result.0.label) }
   }
 
-  var held = Schedule.blank(), active: Side = 0
-  for side in 0..2 {
-    if flash.banks[side].schedule() is some(found) and found.label.is_newer_than(held.label) {
+  var held = Schedule.blank(), active: BankIndex = 0
+  for bank in 0..2 {
+    if flash.banks[bank].schedule() is some(found) and found.label.is_newer_than(held.label) {
       held = found
-      active = side
+      active = bank
     }
   }
 
@@ -93,7 +93,7 @@ fn tidy(edit spare: Bank, held: Label) {
   if spare.is_full_of_newer_than(held) { spare = Bank {} }
 }
 
-fn Store.spare(self) -> Side { 1 - @active }
+fn Store.spare(self) -> BankIndex { 1 - @active }
 
 pub fn Store.spare_bank(self) -> read Bank { @flash.banks[@spare()] }
 
@@ -197,9 +197,9 @@ pub fn Store.install(edit self, schedule: Schedule) -> Bool {
 // A spare that's full of a newer schedule is either switched to or erased. If it were left, a bad
 // piece in it would never be asked for again. One that's still full of an older schedule mustn't be
 // erased, since it may have pieces of a longer, newer one on its later pages.
-fn check_spare(edit flash: Flash, edit held: Schedule, edit active: Side) {
+fn check_spare(edit flash: Flash, edit held: Schedule, edit active: BankIndex) {
   proved require not flash.banks[active].is_full_of_newer_than(held.label)
-  claim every side in 0..2 { not flash.banks[side].is_full_of_newer_than(held.label) }
+  claim every bank in 0..2 { not flash.banks[bank].is_full_of_newer_than(held.label) }
   claim if (old flash).banks[1 - old active].is_full_of_newer_than((old held).label) {
     if (old flash).banks[1 - old active].schedule() is some(found) { held == found }
   } else {
