@@ -6,25 +6,13 @@ import random { Rng }
 import ./agenda { Agenda, Saved }
 import ./schedule { Label, MinuteOfDay, Piece, Schedule, Start, ValveId, Version }
 import ./trickle { Timer }
+import ./fetcher { Fetch, Fetcher, Request, goes_before }
 import ./holding { Holding }
 
-const pieces_per_request = 16
 const gap_between_pieces = 20ms
-
-// The wait before a request is random, so that neighbors can overhear the pieces that one of them
-// asked for. Each new piece starts the wait again.
-const min_ask_wait_ms = 250
-const max_ask_wait_ms = 750
-
-// After this many requests with no word from any holder, a valve stops asking. So a schedule whose
-// last holder has died causes no endless chatter, and doesn't block an older one that can be had.
-const max_unanswered = 20
 
 // Only a valve that has all of a schedule, running or waiting, announces it or sends its pieces.
 pub type Message = announce(Holding) | request(Request) | piece(Piece)
-
-// Every neighbor in range hears a request, and only `to` answers it.
-pub data Request { to: ValveId, label: Label, indexes: List<Size> }
 
 // Returns whether it gives no sign that its sender has other schedules than these. An announcement
 // that was on its way at a start still agrees.
@@ -36,20 +24,16 @@ pub fn Message.agrees_with(self, own: Holding, now: Duration) -> Bool {
   }
 }
 
-// The schedule that a valve is asking for, and the neighbor that was last heard to hold it.
-pub data Fetch { label: Label, holder: ValveId, ask_at: Duration, unanswered: Size = 0 }
-
 // All that a valve keeps through a crash. The fetches are kept so that a restart neither cuts short
 // its patience nor renews it.
-pub data Memory { saved: Saved = Saved {}, fetch: Fetch? = none, paused: Fetch? = none }
+pub data Memory { saved: Saved = Saved {}, fetcher: Fetcher = Fetcher.new() }
 
 pub type Valve {
   pub readonly id: ValveId,
   pub readonly agenda: Agenda,
   timer: Timer,
   rng: Rng,
-  fetch: Fetch? = none,
-  paused: Fetch? = none,  // A schedule that has started interrupted this fetch of one for later.
+  fetcher: Fetcher,
   owed: List<(Label, Size)> = [],  // Neighbors have asked for these pieces of its schedules.
   send_at: Duration = 0s,
 }
@@ -64,19 +48,14 @@ pub fn Valve.boot(id: ValveId, take memory: Memory, now: Duration, take rng: Rng
   claim every ally: ValveId { result.timer.will_speak_by(now + 1s, ally) }
 
   timer = Timer.start(now, edit rng)
-  var valve = Valve { id, agenda: Agenda.open(take memory.saved, now), timer, rng }
-
-  // A request that fell due meanwhile goes out at once, so even a valve that's never up for long
-  // gets through its 20.
-  valve.fetch = memory.fetch.map(fetch => Fetch { ..fetch, ask_at: max(fetch.ask_at, now) })
-  valve.paused = memory.paused
+  agenda = Agenda.open(take memory.saved, now)
+  var valve = Valve { id, agenda, timer, rng, fetcher: memory.fetcher }
+  valve.fetcher.restart(now)
   valve.drop_stale_work()
   valve
 }
 
-pub fn Valve.memory(self) -> Memory {
-  Memory { saved: @agenda.saved(), fetch: @fetch, paused: @paused }
-}
+pub fn Valve.memory(self) -> Memory { Memory { saved: @agenda.saved(), fetcher: @fetcher } }
 
 pub fn Valve.holding(self) -> Holding { @agenda.holding }
 
@@ -181,12 +160,12 @@ pub fn Valve.receive(edit self, now: Duration, from: ValveId, message: Message) 
   match message {
     :announce(_) if agrees => @timer.hear_same(from)
     :announce(holding) => {
-      @hear_holder(now, from, holding.running)
-      if holding.waiting is some(label) { @hear_holder(now, from, label) }
+      @fetcher.hear_holder(from, holding.running, @agenda, edit @rng)
+      if holding.waiting is some(label) { @fetcher.hear_holder(from, label, @agenda, edit @rng) }
     }
     :request(request) => @hear_request(now, request)
     :piece(piece) => {
-      @hear_holder(now, from, piece.label)
+      @fetcher.hear_holder(from, piece.label, @agenda, edit @rng)
       @hear_piece(now, piece)
     }
   }
@@ -196,8 +175,8 @@ pub fn Valve.receive(edit self, now: Duration, from: ValveId, message: Message) 
 // caller that cuts the power during the piece's own write.
 pub fn Valve.prepare_to_save(edit self, now: Duration, from: ValveId, piece: Piece) {
   @advance(now)
-  @hear_holder(now, from, piece.label)
-  if @fetch?.label == piece.label { @agenda.make_room_for(piece) }
+  @fetcher.hear_holder(from, piece.label, @agenda, edit @rng)
+  if @fetcher.is_fetching(piece.label) { @agenda.make_room_for(piece) }
 }
 
 // A start is no news, since every neighbor that agreed has the same one. So the timer goes on.
@@ -205,50 +184,7 @@ fn Valve.advance(edit self, now: Duration) {
   was_waiting = @holding().waiting is not none
   @agenda.advance(now)
   if was_waiting and @holding().waiting is none { @drop_stale_work() }
-
-  // Once its own start has come, a paused schedule may go first again.
-  if @paused is some(paused) and @fetch is some(fetch) {
-    if goes_before(paused.label, fetch.label, @agenda.now) { @end_fetch() }
-  }
-}
-
-// A schedule whose start has come is fetched first, so that a long one for next week doesn't hold
-// up an urgent one. Otherwise the newer one is.
-fn goes_before(a: Label, b: Label, now: Duration) -> Bool {
-  if (a.start <= now) == (b.start <= now) { a.is_newer_than(b) } else { a.start <= now }
-}
-
-fn Valve.hear_holder(edit self, now: Duration, holder: ValveId, label: Label) {
-  // Any word from a holder of the schedule that goes first renews the valve's patience.
-  claim if @agenda.wants(label) and not (old self).is_fetching_before(label, @agenda.now) {
-    @fetch is some(fetch)
-      and fetch.label == label
-      and fetch.holder == holder
-      and fetch.unanswered == 0
-  } else {
-    @fetch == old @fetch
-  }
-
-  if not @agenda.wants(label) { return }
-  if edit @fetch is some(fetch) and not goes_before(label, fetch.label, @agenda.now) {
-    fetch.renew(holder, label)
-    if edit @paused is some(paused) { paused.renew(holder, label) }
-    return
-  }
-
-  if @fetch is some(fetch) and label.start <= @agenda.now < fetch.label.start { @paused = fetch }
-  @fetch = Fetch { label, holder, ask_at: now + ask_wait(edit @rng) }
-}
-
-fn Fetch.renew(edit self, holder: ValveId, label: Label) {
-  if label == @label { self = Fetch { ..self, holder, unanswered: 0 } }
-}
-
-// The paused fetch goes on with the patience that it had left. If it were forgotten, an older
-// schedule could overwrite its pieces at once.
-fn Valve.end_fetch(edit self) {
-  @fetch = @paused.take()
-  if edit @fetch is some(fetch) { fetch.ask_at = @agenda.now + ask_wait(edit @rng) }
+  @fetcher.advance(@agenda.now, edit @rng)
 }
 
 fn Valve.hear_piece(edit self, now: Duration, piece: Piece) {
@@ -258,9 +194,8 @@ fn Valve.hear_piece(edit self, now: Duration, piece: Piece) {
     @timer.is_new(now)
   }
 
-  edit fetch = @fetch else return
-  if piece.label != fetch.label or not @agenda.add(piece) { return }
-  fetch.ask_at = now + ask_wait(edit @rng)
+  if not @fetcher.is_fetching(piece.label) or not @agenda.add(piece) { return }
+  @fetcher.put_off_request(now, edit @rng)
   if @holding().has(piece.label) { @begin_new_schedule(now) }
 }
 
@@ -288,18 +223,15 @@ fn Valve.begin_new_schedule(edit self, now: Duration) {
 fn Valve.drop_stale_work(edit self) {
   holding = @holding()
   @owed.retain(((label, _)) => holding.has(label))
-  if @paused is some(paused) and not @agenda.wants(paused.label) { @paused = none }
-  if @fetch is some(fetch) and not @agenda.wants(fetch.label) { @end_fetch() }
+  @fetcher.drop_unwanted(@agenda, edit @rng)
 }
-
-fn ask_wait(edit rng: Rng) -> Duration { rng.between(min_ask_wait_ms, max_ask_wait_ms) * 1ms }
 
 // Returns when `wake` should next be called. Any other call may change it.
 pub fn Valve.due_at(self) -> Duration {
   claim if @holding().waiting is some(next) { result <= next.start }
 
   var at = @timer.due_at()
-  if @fetch is some(fetch) { at = min(at, fetch.ask_at) }
+  if @fetcher.current is some(fetch) { at = min(at, fetch.ask_at) }
   if not @owed.is_empty() { at = min(at, @send_at) }
   if @holding().waiting is some(next) { at = min(at, next.start) }
   at
@@ -312,15 +244,15 @@ pub fn Valve.wake(edit self, now: Duration) -> List<Message> {
     match message {
       :announce(holding) => holding == @holding()
       :piece(piece) => @agenda.find(piece.label) is some(whole) and whole.has(piece)
-      :request(request) => (old self).has_fetch(request.label, request.to)
+      :request(request) => (old @fetcher).has(request.label, request.to)
     }
   }
 
   // The waiting schedule starts if it's time, and nothing is written.
   claim @holding() == (old @holding()).at(now) and @agenda.now == max(old @agenda.now, now)
   claim @agenda.is_saved_like(old @agenda)
-  claim if @fetch is some(fetch) { (old self).has_fetch(fetch.label, fetch.holder) }
-  claim if @paused is some(paused) { (old self).has_fetch(paused.label, paused.holder) }
+  claim if @fetcher.current is some(fetch) { (old @fetcher).has(fetch.label, fetch.holder) }
+  claim if @fetcher.paused is some(paused) { (old @fetcher).has(paused.label, paused.holder) }
   claim if old @timer.has_begun_by(now) { @timer.has_begun_by(now) }
 
   // If it's woken on time, it keeps any deadline to speak, and isn't due again at once.
@@ -334,23 +266,9 @@ pub fn Valve.wake(edit self, now: Duration) -> List<Message> {
   @advance(now)
   var messages = List<Message>()
   if @timer.wake(now, edit @rng) { messages.push(:announce(@holding())) }
-  if @next_request(now) is some(request) { messages.push(:request(request)) }
+  if @fetcher.next_request(@agenda, edit @rng) is some(request) { messages.push(:request(request)) }
   if @next_piece(now) is some(piece) { messages.push(:piece(piece)) }
   messages
-}
-
-fn Valve.next_request(edit self, now: Duration) -> Request? {
-  edit fetch = try @fetch
-  if now < fetch.ask_at { return none }
-  if fetch.unanswered >= max_unanswered {
-    @end_fetch()
-    return none
-  }
-
-  fetch.unanswered += 1
-  fetch.ask_at = now + ask_wait(edit @rng)
-  indexes = @agenda.missing(fetch.label, pieces_per_request)
-  Request { to: fetch.holder, label: fetch.label, indexes }
 }
 
 fn Valve.next_piece(edit self, now: Duration) -> Piece? {

@@ -211,12 +211,6 @@ test "new pieces put off a request, but announcements and repeated pieces don't"
   expect requests_while_hearing(_ => announcing(next)) >= 4
 }
 
-test "the wait before a request varies from 250 to 750 ms" {
-  var rng = random.new(1)
-  waits = List.filled_by(5000, _ => ask_wait(edit rng))
-  expect waits.min() == 250ms and waits.max() == 750ms
-}
-
 test "a valve that's loaded in the middle of fetching a newer schedule keeps asking for it" {
   newest = sample(3, 2)
   var valve = valve_running(sample(1, 1))

@@ -19,18 +19,8 @@ spec fn Valve.is_ready_for(self, next: Schedule, until: Duration) -> Bool {
     and @agenda.now <= until
     and not @agenda.now < next.label.start <= until
     and @holding().at(until) == @holding()
-    and not @is_fetching_before(next.label, until)
-    and if @paused is some(paused) { not goes_before(paused.label, next.label, until) }
-}
-
-spec fn Valve.is_fetching_before(self, label: Label, now: Duration) -> Bool {
-  @fetch is some(fetch) and goes_before(fetch.label, label, now)
-}
-
-// It's fetching that schedule from that holder, or has paused doing so.
-spec fn Valve.has_fetch(self, label: Label, holder: ValveId) -> Bool {
-  (@fetch is some(fetch) and fetch.label == label and fetch.holder == holder)
-    or (@paused is some(paused) and paused.label == label and paused.holder == holder)
+    and not @fetcher.is_fetching_before(next.label, until)
+    and if @fetcher.paused is some(paused) { not goes_before(paused.label, next.label, until) }
 }
 
 // The message announces the valve's own schedules.
@@ -143,7 +133,7 @@ pub fn speaks_up_quickly(take valve: Valve, first: Heard, later: [Heard], ally: 
 // version, says nothing but one announcement in a round. Each round is twice as long as the last,
 // up to 1,024 s. That's so while a schedule waits, and through its start.
 pub fn quiets_down(take valve: Valve, events: [Event]) -> Bool {
-  proved require valve.fetch is none and valve.owed.is_empty() and valve.timer.is_calm()
+  proved require valve.fetcher.current is none and valve.owed.is_empty() and valve.timer.is_calm()
   proved require every event in events {
     match event {
       :hear(now, _, message) =>
@@ -157,7 +147,7 @@ pub fn quiets_down(take valve: Valve, events: [Event]) -> Bool {
   spec own = valve.holding()
   var round = valve.timer.round, ends_at = valve.timer.ends_at, has_spoken = false
   for event in events {
-    invariant valve.fetch is none and valve.owed.is_empty() and valve.timer.is_calm()
+    invariant valve.fetcher.current is none and valve.owed.is_empty() and valve.timer.is_calm()
     invariant valve.holding() == own.at(valve.agenda.now)
       and valve.timer.round == round
       and valve.timer.ends_at == ends_at
@@ -203,10 +193,10 @@ pub fn keeps_quiet_for_two(take valve: Valve, first: Heard, second: Heard, woken
 // it still wants that schedule. A request is put off only for as long as the valve has no power.
 pub proof fn a_restart_keeps_the_fetch(valve: Valve, now: Duration, rng: Rng) {
   claim if Valve.boot(valve.id, valve.memory(), now, rng) returns restarted {
-    if valve.fetch is some(fetch) and restarted.agenda.wants(fetch.label) {
-      restarted.fetch == Fetch { ..fetch, ask_at: max(fetch.ask_at, now) }
-        and if valve.paused is some(paused) and restarted.agenda.wants(paused.label) {
-          restarted.paused == paused
+    if valve.fetcher.current is some(fetch) and restarted.agenda.wants(fetch.label) {
+      restarted.fetcher.current == Fetch { ..fetch, ask_at: max(fetch.ask_at, now) }
+        and if valve.fetcher.paused is some(paused) and restarted.agenda.wants(paused.label) {
+          restarted.fetcher.paused == paused
         }
     }
   }
