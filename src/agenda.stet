@@ -112,9 +112,10 @@ pub fn Agenda.missing(self, label: Label, at_most: Size) -> List<Size> {
 }
 
 // Saves a piece of a wanted schedule, which runs or waits if it's now whole. Returns false if the
-// piece was of no use.
-pub fn Agenda.add(edit self, piece: Piece) -> Bool {
+// piece was of no use. Call `make_room_for` first, or it may overwrite pieces that should survive.
+pub fn Agenda.save(edit self, piece: Piece) -> Bool {
   claim @now == old @now
+  claim result == (old @wants(piece.label) and not old @has(piece.label, piece.index))
   claim if not result { identical(self, old self) }
   claim @holding == old @holding
     or (old @wants(piece.label) and @holding == (old @holding).after_taking(piece.label, @now))
@@ -123,20 +124,6 @@ pub fn Agenda.add(edit self, piece: Piece) -> Bool {
   }
 
   if not @wants(piece.label) { return false }
-  @make_room_for(piece)
-  @save(piece)
-}
-
-fn Agenda.save(edit self, piece: Piece) -> Bool {
-  proved require @wants(piece.label)
-  claim @now == old @now
-  claim result == not old @has(piece.label, piece.index)
-  claim if not result { identical(self, old self) }
-  claim @holding == old @holding or @holding == (old @holding).after_taking(piece.label, @now)
-  claim every next: Schedule {
-    if old @is_ready_for(next) and next.has(piece) { @has_gained(old self, next, piece) }
-  }
-
   chip = @chip_for(piece.label)
   is_saved = @stores[chip].add(piece, is_early: piece.label.start > @now)
   (@running_chip, @holding) = assign_roles(@stores, @running_chip, @now)

@@ -8,6 +8,12 @@ fn agenda_with(schedules: [Schedule]) -> Agenda {
   agenda
 }
 
+// Makes room for a piece and saves it, as a valve does.
+fn Agenda.add(edit self, piece: Piece) -> Bool {
+  @make_room_for(piece)
+  @save(piece)
+}
+
 fn Agenda.numbers(self) -> (Int, Int?) { (@running().label.version, @waiting()?.label.version) }
 
 test "a waiting schedule takes over exactly at its start, with power or without" {

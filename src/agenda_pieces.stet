@@ -28,7 +28,9 @@ fn Agenda.is_stranded(self, label: Label) -> Bool {
 pub fn Agenda.make_room_for(edit self, piece: Piece) {
   claim @holding == old @holding and @now == old @now
   claim @keeps_pieces_of(piece.label, old self)
-  claim if old @has(piece.label, piece.index) { identical(self, old self) }
+  claim if not old @wants(piece.label) or old @has(piece.label, piece.index) {
+    identical(self, old self)
+  }
 
   arriving = piece.label
   displaced = @stores[@waiting_chip()].spare_bank().displaced_by(piece)

@@ -5,7 +5,7 @@ import ./farm { Farm }
 import ./power_cut
 import ./radio { Percent, Radio }
 import ./referee { Breach, Referee }
-import ./schedule { Schedule, Start, ValveId, Version, Watering }
+import ./schedule { Piece, Schedule, Start, ValveId, Version, Watering }
 import ./valve { Memory, Message, Valve }
 import ./holding { Holding }
 
@@ -195,23 +195,33 @@ fn Mesh.queue(edit self, at: Duration, valve: ValveId, take happening: Happening
 
 fn Mesh.deliver(edit self, id: ValveId, from: ValveId, message: Message) {
   :up(valve) = edit @nodes[id - 1].state else return
-  var memory_before: Memory? = none
   if message is :piece(piece) and radio.happens(@crashes.tears, edit @rng) {
-    valve.prepare_to_save(@now, from, piece)
-    memory_before = valve.memory()
-  }
-
-  valve.receive(@now, from, message)
-  if memory_before is some(before) and before.saved != valve.agenda.saved() {
-    @counts.tears += 1
-    torn = power_cut.tear_chips(before.saved, valve.agenda.saved(), edit @rng)
-
-    // The piece may have been the last one, and saved just in time.
-    @nodes[id - 1].held = Agenda.open(torn, @now).holding
-    @crash(id, Memory { ..before, saved: torn })
+    @deliver_and_tear(id, from, piece)
   } else {
+    valve.receive(@now, from, message)
     @follow_up(id)
   }
+}
+
+// The power fails during the piece's own write. If the valve doesn't write it, there's no crash.
+fn Mesh.deliver_and_tear(edit self, id: ValveId, from: ValveId, piece: Piece) {
+  :up(valve) = edit @nodes[id - 1].state else panic("only a valve that's up hears anything")
+  valve.advance(@now)
+  valve.prepare_to_save(from, piece)
+  before = valve.memory()
+  valve.receive(@now, from, :piece(piece))
+  meant = valve.agenda.saved()
+  if meant == before.saved {
+    @follow_up(id)
+    return
+  }
+
+  @counts.tears += 1
+  torn = power_cut.tear_chips(before.saved, meant, edit @rng)
+
+  // The piece may have been the last one, and saved just in time.
+  @nodes[id - 1].held = Agenda.open(torn, @now).holding
+  @crash(id, Memory { ..before, saved: torn })
 }
 
 fn Node.memory(self) -> Memory {

@@ -165,36 +165,35 @@ pub fn Valve.receive(edit self, now: Duration, from: ValveId, message: Message) 
     }
     :request(request) => @hear_request(now, request)
     :piece(piece) => {
-      @fetcher.hear_holder(from, piece.label, @agenda, edit @rng)
-      @hear_piece(now, piece)
+      @prepare_to_save(from, piece)
+      @save(now, piece)
     }
   }
 }
 
-// Makes the writes that `receive` would make before it saves that piece. It's only needed by a
-// caller that cuts the power during the piece's own write.
-pub fn Valve.prepare_to_save(edit self, now: Duration, from: ValveId, piece: Piece) {
-  @advance(now)
-  @fetcher.hear_holder(from, piece.label, @agenda, edit @rng)
-  if @fetcher.is_fetching(piece.label) { @agenda.make_room_for(piece) }
-}
-
-// A start is no news, since every neighbor that agreed has the same one. So the timer goes on.
-fn Valve.advance(edit self, now: Duration) {
+// Tells the valve the time, as `load`, `receive` and `wake` do first. A start is no news, since
+// every neighbor that agreed has the same one. So the timer goes on.
+pub fn Valve.advance(edit self, now: Duration) {
   was_waiting = @holding().waiting is not none
   @agenda.advance(now)
   if was_waiting and @holding().waiting is none { @drop_stale_work() }
   @fetcher.advance(@agenda.now, edit @rng)
 }
 
-fn Valve.hear_piece(edit self, now: Duration, piece: Piece) {
+// Takes note of a piece's holder, and makes the writes that have to come before the piece's own.
+pub fn Valve.prepare_to_save(edit self, from: ValveId, piece: Piece) {
+  @fetcher.hear_holder(from, piece.label, @agenda, edit @rng)
+  if @fetcher.is_fetching(piece.label) { @agenda.make_room_for(piece) }
+}
+
+fn Valve.save(edit self, now: Duration, piece: Piece) {
   claim if @holding() == old @holding() {
     identical(@timer, old @timer)
   } else {
     @timer.is_new(now)
   }
 
-  if not @fetcher.is_fetching(piece.label) or not @agenda.add(piece) { return }
+  if not @fetcher.is_fetching(piece.label) or not @agenda.save(piece) { return }
   @fetcher.put_off_request(now, edit @rng)
   if @holding().has(piece.label) { @begin_new_schedule(now) }
 }
