@@ -18,7 +18,7 @@ pub fn play(script: Script, seed: Int) {
   // it.
   claim before Mesh.load(_, _, version, waterings, start) {
     every Mesh.load(_, _, earlier_version, earlier_waterings, earlier_start) returned outcome {
-      if outcome is :loaded and earlier_version == version {
+      if outcome is :loaded(_) and earlier_version == version {
         earlier_waterings == waterings and earlier_start == start
       }
     }
@@ -34,7 +34,7 @@ pub fn play(script: Script, seed: Int) {
   var loader = Loader.new()
   for at, command in script.commands {
     invariant every Mesh.load(_, _, version, waterings, start) returned outcome {
-      if outcome is :loaded { loader.remembers(version, waterings, start) }
+      if outcome is :loaded(_) { loader.remembers(version, waterings, start) }
     }
 
     invariant every version: Version {
@@ -73,32 +73,12 @@ fn say(now: Duration, news: Str) { Console.print("{report.clock(now)}  {news}") 
 fn load(edit mesh: Mesh, edit loader: Loader, line: Load) {
   (id, version, start) = (line.valve, line.version, line.start)
   typed = waterings_in(line.waters)
-  was_waiting = mesh.held_by(id).waiting
   outcome = match line.like {
     some(original) => loader.load_like(edit mesh, id, version, original, typed, start)
     none => loader.load(edit mesh, id, version, typed, start)
   }
 
-  // This is the schedule that was loaded, or else the one that it had to beat.
-  held = mesh.held_by(id).to_beat(start, mesh.now)
-  pieces = held.piece_count.with_noun("piece", "pieces")
-  empty = if loader.size_of(version) == 0 { ", no waterings" } else { "" }
-  wait = if start > mesh.now { ", to start {report.minute(start)}" } else { "" }
-  drop = if was_waiting is some(label) and not mesh.held_by(id).has(label) {
-    ", and drops waiting schedule {label.version}"
-  } else {
-    ""
-  }
-
-  say(mesh.now, match outcome {
-    :loaded => "valve {id} loads schedule {version} ({pieces}{empty}){wait}{drop}"
-    :not_newer => "valve {id} refuses schedule {version}, as it has {held.version}"
-    :switched_off => "valve {id} is off, so it can't load schedule {version}"
-    :number_used(first) =>
-      "valve {id} refuses schedule {version}, as a different one was loaded at valve {first}"
-    :no_original(original) =>
-      "valve {id} can't load schedule {version}, as no schedule {original} was loaded"
-  })
+  say(mesh.now, report.load(id, version, outcome))
 }
 
 fn run(edit mesh: Mesh, length: Duration) {

@@ -45,7 +45,7 @@ fn Weather.commands(self) -> List<Command> {
 
 test "a line that says what's already so changes nothing in a run" (seed: Int, spells: Spells) {
   var once = Mesh.new(Farm.new(5, 1), seed), loader = Loader.new()
-  expect once.load(1, 1, sample(1, 5).waterings()) == :loaded
+  expect once.load(1, 1, sample(1, 5).waterings()) is :loaded(_)
   var often = copy once
   for (weather, seconds) in spells {
     for command in weather.commands() { obey(edit once, edit loader, command) }
@@ -123,7 +123,7 @@ test "a schedule loaded with `like` spreads and waters as if it were typed out" 
 
     obey(edit copied, edit copier, :load(line))
     outcome = typist.load(edit typed, line.valve, line.version, waterings_in(in_full), line.start)
-    if outcome is :loaded { taken[line.version] = in_full }
+    if outcome is :loaded(_) { taken[line.version] = in_full }
     copied.run(visit.pause * 1s)
     typed.run(visit.pause * 1s)
 

@@ -1,5 +1,5 @@
 // Which schedules a valve has, and which others it would take.
-import ./schedule { Label, Start }
+import ./schedule { Label, Start, Version }
 
 // Names a valve's schedules.
 pub data Holding { running: Label, waiting: Label? = none }
@@ -18,6 +18,11 @@ pub fn Holding.to_beat(self, start: Start, now: Duration) -> Label {
 
 pub fn Holding.would_take(self, label: Label, now: Duration) -> Bool {
   label.is_newer_than(@to_beat(label.start, now))
+}
+
+// A load needs a higher number. Only the radio settles a tie by the digest.
+pub fn Holding.would_load(self, version: Version, start: Start, now: Duration) -> Bool {
+  version > @to_beat(start, now).version
 }
 
 // One for later replaces the waiting one. One that has started runs, and drops a lower waiting one.

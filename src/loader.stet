@@ -1,7 +1,14 @@
 // Whoever does the loading. No valve knows what was loaded at the others, so it's the loader that
-// remembers which numbers have been used, and for what.
-import ./mesh { LoadOutcome, Mesh }
+// remembers which numbers have been used, and for what. It plugs in the cable even for a load that
+// it refuses, so any load restarts a valve that has crashed.
+import ./mesh { Mesh, Receipt, Refusal }
 import ./schedule { Start, ValveId, Version, Watering }
+
+pub type LoadOutcome =
+  | loaded(Receipt)
+  | refused(Refusal)      // The valve itself refused it.
+  | number_used(ValveId)  // That valve was the first to take a different schedule with this number.
+  | no_original(Version)  // That schedule isn't there to be copied.
 
 data FirstLoad { valve: ValveId, waterings: List<Watering>, start: Start }
 
@@ -14,7 +21,7 @@ pub spec fn Loader.remembers(self, version: Version, waterings: [Watering], star
 }
 
 // Returns how many waterings were taken under that number.
-pub fn Loader.size_of(self, version: Version) -> Int? {
+pub spec fn Loader.size_of(self, version: Version) -> Int? {
   if @used.get(version) is some(first) { first.waterings.size } else { none }
 }
 
@@ -29,15 +36,18 @@ pub fn Loader.load(
   start: Start,
 ) -> LoadOutcome {
   if @used.get(version) is some(first) and (first.waterings != waterings or first.start != start) {
-    return mesh.offer(id, version, start) else :number_used(first.valve)
+    mesh.plug_in(id)
+    refusal = mesh.refusal(id, version, start) else return :number_used(first.valve)
+    return :refused(refusal)
   }
 
-  outcome = mesh.load(id, version, waterings, start)
-  if outcome is :loaded and not @used.has(version) {
-    @used[version] = FirstLoad { valve: id, waterings, start }
+  match mesh.load(id, version, waterings, start) {
+    :refused(refusal) => :refused(refusal)
+    :loaded(receipt) => {
+      if not @used.has(version) { @used[version] = FirstLoad { valve: id, waterings, start } }
+      :loaded(receipt)
+    }
   }
-
-  outcome
 }
 
 // Loads the waterings that were taken under the number `original`, and then those in `added`.
@@ -63,7 +73,7 @@ pub fn Loader.load_like(
   claim every number, earlier in old @used { @used.get(number) == earlier }
 
   first = @used.get(original) else {
-    _ = mesh.offer(id, version, start)  // Any load restarts a valve that has crashed.
+    mesh.plug_in(id)
     return :no_original(original)
   }
 

@@ -4,7 +4,7 @@ import ./samples { sample }
 
 test "a load under a used number restarts a valve that has crashed, as other refusals do" {
   var mesh = Mesh.new(Farm.new(2, 1, reach: 0), 1), loader = Loader.new()
-  expect loader.load(edit mesh, 1, 5, sample(5, 1).waterings(), 0s) == :loaded
+  expect loader.load(edit mesh, 1, 5, sample(5, 1).waterings(), 0s) is :loaded(_)
   mesh.set_crashes(Crashes { uptime: 1ms, downtime: 100h })
   mesh.run(1ms)
   expect mesh.is_open(2) is none

@@ -37,14 +37,17 @@ pub data Counts {
   tears: Int = 0,
 }
 
-// The last two come from the Loader. They name the valve that first took that number, and the
-// schedule that isn't there to be copied.
-pub type LoadOutcome =
-  | loaded
-  | not_newer
-  | switched_off
-  | number_used(ValveId)
-  | no_original(Version)
+// What a valve says to a load.
+pub type ValveAnswer = loaded(Receipt) | refused(Refusal)
+
+pub data Receipt {
+  piece_count: Int,
+  has_waterings: Bool,
+  waits_until: Start?,
+  dropped: Version?,  // The load replaced or dropped this waiting schedule.
+}
+
+pub type Refusal = switched_off | not_newer_than(Version)
 
 pub type Mesh {
   pub farm: Farm,
@@ -78,12 +81,17 @@ pub fn Mesh.is_open(self, id: ValveId) -> Bool? {
   valve.is_open(@now / 1m % schedule.minutes_per_day)
 }
 
-// Plugs in the farmer's cable, and returns why the valve would refuse that number, if it would. The
-// cable powers the valve, so one that has crashed restarts.
-pub fn Mesh.offer(edit self, id: ValveId, version: Version, start: Start) -> LoadOutcome? {
+// The farmer's cable powers the valve, so one that has crashed restarts. One that's off stays off.
+pub fn Mesh.plug_in(edit self, id: ValveId) {
   if @nodes[id - 1].state is :crashed(_) { @switch_on(id) }
-  :up(valve) = @nodes[id - 1].state else return :switched_off
-  if valve.would_load(@now, version, start) { none } else { :not_newer }
+}
+
+// Returns why the valve would refuse that number, if it would.
+pub fn Mesh.refusal(self, id: ValveId, version: Version, start: Start) -> Refusal? {
+  if @nodes[id - 1].state is :off(_) { return :switched_off }
+  held = @held_by(id)
+  if held.would_load(version, start, @now) { return none }
+  :not_newer_than(held.to_beat(start, @now).version)
 }
 
 // The write isn't torn, since the cable is in. This takes any waterings under any number, as real
@@ -94,16 +102,22 @@ pub fn Mesh.load(
   version: Version,
   waterings: [Watering],
   start: Start = 0s,
-) -> LoadOutcome {
-  if @offer(id, version, start) is some(refusal) { return refusal }
-  :up(valve) = edit @nodes[id - 1].state else panic("a valve that takes an offer is up")
-  if not valve.load(@now, Schedule.new(version, waterings, start)) {
-    panic("the valve took the offer")
-  }
+) -> ValveAnswer {
+  @plug_in(id)
+  if @refusal(id, version, start) is some(refusal) { return :refused(refusal) }
 
+  was_waiting = @held_by(id).waiting
+  whole = Schedule.new(version, waterings, start)
+  :up(valve) = edit @nodes[id - 1].state else panic("a valve that's plugged in is up or off")
+  if not valve.load(@now, whole) { panic("the valve had no reason to refuse") }
   @referee.see_load(version, waterings, start)
   @follow_up(id)
-  :loaded
+  :loaded(Receipt {
+    piece_count: whole.label.piece_count,
+    has_waterings: not waterings.is_empty(),
+    waits_until: if start > @now { start } else { none },
+    dropped: if @held_by(id).waiting == was_waiting { none } else { was_waiting?.version },
+  })
 }
 
 // A wait that's drawn again starts from now, so that's only done if its average has changed.

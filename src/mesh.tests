@@ -3,11 +3,11 @@ import ./samples { sample }
 const stormy = Radio { loss: 40, repeats: 20, max_delay: 3s }
 
 fn Mesh.load_sample(edit self, id: ValveId, version: Version, pieces: Int, flavor: Int = 0) {
-  expect @load(id, version, sample(version, pieces, flavor).waterings()) == :loaded
+  expect @load(id, version, sample(version, pieces, flavor).waterings()) is :loaded(_)
 }
 
 fn Mesh.load_for(edit self, start: Start, id: ValveId, version: Version, pieces: Int) {
-  expect @load(id, version, sample(version, pieces).waterings(), start) == :loaded
+  expect @load(id, version, sample(version, pieces).waterings(), start) is :loaded(_)
 }
 
 // Returns the running and the waiting number of each valve.
@@ -93,7 +93,8 @@ test "a valve that was off for a month catches up in seconds, and passes the sch
   mesh.load_sample(1, 1, 2)
   expect mesh.settle(1m)
   mesh.switch_off(2)
-  expect mesh.load(2, 2, []) == :switched_off and mesh.load(1, 1, []) == :not_newer
+  expect mesh.load(2, 2, []) == :refused(:switched_off)
+  expect mesh.load(1, 1, []) == :refused(:not_newer_than(1))
   mesh.load_sample(1, 2, 3)
   mesh.run(30 * 24h)
   expect mesh.versions() == [2, 1, 1] and mesh.behind() == []
@@ -263,7 +264,7 @@ test "a schedule crosses a bridge whose two ends are hushed in every round" {
 
 test "a valve waters at its time of day, on every day, but not while it has no power" {
   var mesh = Mesh.new(Farm.new(2, 1), 1)
-  expect mesh.load(1, 1, [Watering { valve: 2, start: 6 * 60 + 5, minutes: 30 }]) == :loaded
+  expect mesh.load(1, 1, [Watering { valve: 2, start: 6 * 60 + 5, minutes: 30 }]) is :loaded(_)
   mesh.run(each(0s, 24h, 72h) + 6h + 5m - 1ms)
   expect mesh.is_open(2) == false
   mesh.run(1ms)
@@ -285,7 +286,7 @@ test "a load restarts a valve that has crashed, even if it's refused, and is nev
   expect mesh.all_hold(sample(2, 3))
 
   mesh.crash(1, mesh.nodes[0].memory())
-  expect mesh.load(1, 1, []) == :not_newer and mesh.all_hold(sample(2, 3))
+  expect mesh.load(1, 1, []) == :refused(:not_newer_than(2)) and mesh.all_hold(sample(2, 3))
 }
 
 test "a path leads through a valve that has crashed, and not through one that's off" {
@@ -441,12 +442,12 @@ fn Step.pause(self) -> Duration { Int(@pause_in_tenths) * 100ms }
 fn Mesh.carry_out(edit self, act: Act) -> Version? {
   match act {
     :load(id, version, pieces) => {
-      if @load(id, version, sample(version, pieces).waterings()) is :loaded { return version }
+      if @load(id, version, sample(version, pieces).waterings()) is :loaded(_) { return version }
     }
     :load_for(lead, id, version, pieces) => {
       // It may start at once, while it spreads, or hours later.
       start = @now + Int(lead) * lead * 200ms
-      if @load(id, version, sample(version, pieces).waterings(), start) is :loaded {
+      if @load(id, version, sample(version, pieces).waterings(), start) is :loaded(_) {
         return version
       }
     }

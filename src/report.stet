@@ -1,10 +1,11 @@
 // The text that the command prints.
-import ./mesh { Counts, Mesh }
-import ./schedule { ValveId }
+import ./loader { LoadOutcome }
+import ./mesh { Counts, Mesh, Receipt }
+import ./schedule { ValveId, Version }
 
 pub fn clock(now: Duration) -> Text { "{minute(now)}:{(now.seconds() % 60).zero_pad(2)}" }
 
-pub fn minute(at: Duration) -> Text {
+fn minute(at: Duration) -> Text {
   "day {at / 24h + 1} {(at / 1h % 24).zero_pad(2)}:{(at / 1m % 60).zero_pad(2)}"
 }
 
@@ -17,6 +18,27 @@ pub fn length(duration: Duration) -> Text {
   }
 
   if text.is_empty() { "0s" } else { text }
+}
+
+pub fn load(id: ValveId, version: Version, outcome: LoadOutcome) -> Text {
+  match outcome {
+    :loaded(receipt) => "valve {id} loads schedule {version} {details(receipt)}"
+    :refused(:switched_off) => "valve {id} is off, so it can't load schedule {version}"
+    :refused(:not_newer_than(to_beat)) =>
+      "valve {id} refuses schedule {version}, as it has {to_beat}"
+    :number_used(first) =>
+      "valve {id} refuses schedule {version}, as a different one was loaded at valve {first}"
+    :no_original(original) =>
+      "valve {id} can't load schedule {version}, as no schedule {original} was loaded"
+  }
+}
+
+fn details(receipt: Receipt) -> Text {
+  pieces = receipt.piece_count.with_noun("piece", "pieces")
+  var text = if receipt.has_waterings { "({pieces})" } else { "({pieces}, no waterings)" }
+  if receipt.waits_until is some(start) { text.add(", to start {minute(start)}") }
+  if receipt.dropped is some(version) { text.add(", and drops waiting schedule {version}") }
+  text
 }
 
 pub fn traffic(before: Counts, after: Counts) -> Text {

@@ -4,7 +4,7 @@ part valve_proofs
 
 import random { Rng }
 import ./agenda { Agenda, Saved }
-import ./schedule { Label, MinuteOfDay, Piece, Schedule, Start, ValveId, Version }
+import ./schedule { Label, MinuteOfDay, Piece, Schedule, ValveId }
 import ./trickle { Timer }
 import ./fetcher { Fetch, Fetcher, Request, goes_before }
 import ./holding { Holding }
@@ -61,10 +61,6 @@ pub fn Valve.holding(self) -> Holding { @agenda.holding }
 
 pub fn Valve.is_open(self, minute: MinuteOfDay) -> Bool { @agenda.running().opens(@id, minute) }
 
-pub fn Valve.would_load(self, now: Duration, version: Version, start: Start) -> Bool {
-  version > @holding().to_beat(start, now).version
-}
-
 // Takes a schedule from the farmer. Returns false unless its number is above the one to beat.
 pub fn Valve.load(edit self, now: Duration, schedule: Schedule) -> Bool {
   spec was = (old @holding()).at(now)
@@ -91,10 +87,8 @@ pub fn Valve.load(edit self, now: Duration, schedule: Schedule) -> Bool {
 
   @advance(now)
   label = schedule.label
-  if not @would_load(@agenda.now, label.version, label.start) or not @agenda.install(schedule) {
-    return false
-  }
-
+  if not @holding().would_load(label.version, label.start, @agenda.now) { return false }
+  if not @agenda.install(schedule) { return false }
   @begin_new_schedule(now)
   true
 }
