@@ -4,7 +4,7 @@ import ./loader { Loader }
 import ./mesh { Crashes, Mesh }
 import ./referee { Breach, Referee }
 import ./report
-import ./script { Command, Load, Script, largest_under, waterings_in }
+import ./script { Command, Load, Script, largest_under, expand_ranges }
 import ./schedule { Version }
 
 // A `settle` ran out of time.
@@ -72,7 +72,7 @@ fn say(now: Duration, news: Str) { Console.print("{report.clock(now)}  {news}") 
 
 fn load(edit mesh: Mesh, edit loader: Loader, line: Load) {
   (id, version, start) = (line.valve, line.version, line.start)
-  typed = waterings_in(line.waters)
+  typed = expand_ranges(line.waters)
   outcome = match line.like {
     some(original) => loader.load_like(edit mesh, id, version, original, typed, start)
     none => loader.load(edit mesh, id, version, typed, start)

@@ -122,7 +122,7 @@ test "a schedule loaded with `like` spreads and waters as if it were typed out" 
     }
 
     obey(edit copied, edit copier, :load(line))
-    outcome = typist.load(edit typed, line.valve, line.version, waterings_in(in_full), line.start)
+    outcome = typist.load(edit typed, line.valve, line.version, expand_ranges(in_full), line.start)
     if outcome is :loaded(_) { taken[line.version] = in_full }
     copied.run(visit.pause * 1s)
     typed.run(visit.pause * 1s)

@@ -3,7 +3,7 @@ import random { Rng }
 import ./agenda { Agenda }
 import ./farm { Farm }
 import ./power_cut
-import ./radio { Percent, Radio }
+import ./radio { Percent, Period, Radio }
 import ./referee { Breach, Referee }
 import ./schedule { Piece, Schedule, Start, ValveId, Version, Watering }
 import ./valve { Memory, Message, Valve }
@@ -15,8 +15,6 @@ pub data Crashes {
   downtime: Period = 30s,
   tears: Percent = 0,  // This is the chance that the power fails while a valve saves a piece.
 }
-
-pub type Period = Duration where it >= 1ms
 
 // A valve that has crashed restarts by itself, and one that's off stays off.
 type State = up(Valve) | crashed(Memory) | off(Memory)

@@ -2,9 +2,9 @@
 import random { Rng }
 
 pub type Percent = Int where 0 <= it <= 100
-pub type Delay = Duration where it >= 1ms
+pub type Period = Duration where it >= 1ms
 
-pub data Radio { loss: Percent = 0, repeats: Percent = 0, max_delay: Delay = 10ms }
+pub data Radio { loss: Percent = 0, repeats: Percent = 0, max_delay: Period = 10ms }
 
 pub fn happens(chance: Percent, edit rng: Rng) -> Bool { rng.below(100) < chance }
 

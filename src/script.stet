@@ -1,8 +1,7 @@
 // Reads a script: a farm, and then what happens on it, a line at a time. README.md has the format.
 import time
 import ./farm
-import ./mesh { Period }
-import ./radio { Percent }
+import ./radio { Percent, Period }
 import ./schedule { MinuteOfDay, Minutes, Start, ValveId, Version, Watering }
 
 // This keeps the simulated clock well inside the range of a Duration.
@@ -87,7 +86,7 @@ spec fn watering_count(waters: [Water]) -> Int {
   waters.sum(water => water.valves.last - water.valves.first + 1)
 }
 
-pub fn waterings_in(waters: [Water]) -> List<Watering> {
+pub fn expand_ranges(waters: [Water]) -> List<Watering> {
   claim result.size == watering_count(waters)
 
   var waterings = List<Watering>()
@@ -114,7 +113,7 @@ pub table Problem | message: Str {
   too_long        | "the simulated clock only runs for 10,000 years"
   bad_version     | "expected a schedule number of 1 or more"
   bad_day         | "expected a day from 1 to 3,650,000"
-  bad_start       | "expected a time of day from 00:00 to 23:59"
+  bad_time_of_day | "expected a time of day from 00:00 to 23:59"
   bad_minutes     | "a watering lasts a whole number of minutes, from 1m to 24h"
   never_loaded    | "no `load` comes after this `water`"
 }
@@ -198,7 +197,7 @@ fn Reader.read(edit self, words: [Str], line_number: Int) {
   match words {
     [] => {}
     ["water", valves, start, length] => {
-      @water(@valves(valves), parse_start(start), parse_minutes(length))
+      @add_water(@valves(valves), parse_time_of_day(start), parse_minutes(length))
       @draft_line_number = line_number
     }
     ["load", version, "at", valve, ..] => {
@@ -212,16 +211,11 @@ fn Reader.read(edit self, words: [Str], line_number: Int) {
   }
 }
 
-fn Reader.water(edit self, valves: Valves, start: MinuteOfDay, minutes: Minutes) {
+fn Reader.add_water(edit self, valves: Valves, start: MinuteOfDay, minutes: Minutes) {
   waterings = @draft_waterings + valves.last - valves.first + 1
   if @valve_count * waterings > max_valves_times_waterings { fail Problem.huge_schedule }
   @draft.push(Water { valves, start, minutes })
   @draft_waterings = waterings
-}
-
-fn Reader.take_draft(edit self) -> List<Water> {
-  @draft_waterings = 0
-  replace(edit @draft, [])
 }
 
 fn Reader.command(edit self, words: [Str]) -> Command {
@@ -246,7 +240,8 @@ fn Reader.command(edit self, words: [Str]) -> Command {
   }
 }
 
-fn Reader.load(edit self, version: Str, valve: Str, ending: [Str]) -> Load {
+// Reads just the `load` line. `add_load` gives it its `water` lines.
+fn Reader.load(self, version: Str, valve: Str, ending: [Str]) -> Load {
   like: Str? = if ending is ["like", original, ..] { original } else { none }
   after_like = if like is none { ending } else { ending[2..] }
   from: (Str, Str)? = match after_like {
@@ -259,15 +254,15 @@ fn Reader.load(edit self, version: Str, valve: Str, ending: [Str]) -> Load {
     valve: @valve(valve),
     version: parse_version(version),
     like: if like is some(original) { parse_version(original) } else { none },
-    waters: @take_draft(),
-    start: if from is some((day, time_of_day)) { parse_from(day, time_of_day) } else { 0s },
+    start: if from is some((day, time_of_day)) { parse_start(day, time_of_day) } else { 0s },
   }
 }
 
-// Checks the whole schedule against the limit, and notes its size for a later `like`.
+// Gives the draft to a load, if the whole schedule is within the limit, and notes its size for a
+// later `like`.
 fn Reader.add_load(edit self, take load: Load) {
   copied: Int? = if load.like is some(original) { @most_waterings.get(original) } else { 0 }
-  waterings = (copied else 0) + load.waters.sum(water => water.valves.last - water.valves.first + 1)
+  waterings = (copied else 0) + @draft_waterings
   if @valve_count * waterings > max_valves_times_waterings { fail Problem.huge_schedule }
 
   // A load with nothing to copy is refused, and so is one that adds to its own number's schedule.
@@ -275,6 +270,8 @@ fn Reader.add_load(edit self, take load: Load) {
     @most_waterings[load.version] = max(@most_waterings.get(load.version) else 0, waterings)
   }
 
+  load.waters = replace(edit @draft, [])
+  @draft_waterings = 0
   @commands.push(:load(load))
 }
 
@@ -320,17 +317,17 @@ fn parse_version(word: Str) -> Version {
   fail Problem.bad_version
 }
 
-fn parse_from(day: Str, time_of_day: Str) -> Start {
+fn parse_start(day: Str, time_of_day: Str) -> Start {
   number = day.to_u64() else fail Problem.bad_day
   if not 1 <= number <= last_start_day { fail Problem.bad_day }
-  (Int(number) - 1) * 24h + parse_start(time_of_day) * 1m
+  (Int(number) - 1) * 24h + parse_time_of_day(time_of_day) * 1m
 }
 
-fn parse_start(word: Str) -> MinuteOfDay {
-  (hours, some(minutes)) = word.cut(':') else fail Problem.bad_start
-  hour = hours.to_u64() else fail Problem.bad_start
-  minute = minutes.to_u64() else fail Problem.bad_start
-  if hour > 23 or minute > 59 or minutes.size != 2 { fail Problem.bad_start }
+fn parse_time_of_day(word: Str) -> MinuteOfDay {
+  (hours, some(minutes)) = word.cut(':') else fail Problem.bad_time_of_day
+  hour = hours.to_u64() else fail Problem.bad_time_of_day
+  minute = minutes.to_u64() else fail Problem.bad_time_of_day
+  if hour > 23 or minute > 59 or minutes.size != 2 { fail Problem.bad_time_of_day }
   MinuteOfDay(hour * 60 + minute)
 }
 

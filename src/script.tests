@@ -57,7 +57,7 @@ test "every command is read" {
   ]
 
   :load(load) = script.commands[7] else panic("the eighth command is a load")
-  expect waterings_in(load.waters) == [
+  expect expand_ranges(load.waters) == [
     Watering { valve: 1, start: 365, minutes: 30 },
     Watering { valve: 2, start: 365, minutes: 30 },
     Watering { valve: 6, start: 1439, minutes: 1440 },
@@ -94,10 +94,10 @@ test mistake_in {
   "farm 2 2\noff 0"                       => (2, :bad_valve)
   "farm 2 2\noff 1-x"                     => (2, :bad_valve)
   "farm 2 2\nrun soon"                    => (2, :bad_period)
-  "farm 2 2\nwater 1 0600 5m"             => (2, :bad_start)
-  "farm 2 2\nwater 1 x:00 5m"             => (2, :bad_start)
-  "farm 2 2\nwater 1 06:xx 5m"            => (2, :bad_start)
-  "farm 2 2\nwater 1 06:60 5m"            => (2, :bad_start)
+  "farm 2 2\nwater 1 0600 5m"             => (2, :bad_time_of_day)
+  "farm 2 2\nwater 1 x:00 5m"             => (2, :bad_time_of_day)
+  "farm 2 2\nwater 1 06:xx 5m"            => (2, :bad_time_of_day)
+  "farm 2 2\nwater 1 06:60 5m"            => (2, :bad_time_of_day)
   "farm 2 2\nwater 1 06:00 long"          => (2, :bad_minutes)
   "farm 2 2\noff 1-5"                     => (2, :bad_valve)
   "farm 2 2\noff 3-2"                     => (2, :backward_range)
@@ -109,8 +109,8 @@ test mistake_in {
   "farm 2 2\ndelay 10001y"                => (2, :too_long)
   "farm 2 2\nrun 6000y\nsettle 6000y"     => (3, :too_long)
   "farm 2 2\nload 0 at 1"                 => (2, :bad_version)
-  "farm 2 2\nwater 1 24:00 5m"            => (2, :bad_start)
-  "farm 2 2\nwater 1 6:5 5m"              => (2, :bad_start)
+  "farm 2 2\nwater 1 24:00 5m"            => (2, :bad_time_of_day)
+  "farm 2 2\nwater 1 6:5 5m"              => (2, :bad_time_of_day)
   "farm 2 2\nwater 1 06:00 90s"           => (2, :bad_minutes)
   "farm 2 2\nwater 1 06:00 25h"           => (2, :bad_minutes)
   "farm 2 2\nwater 1 06:00 5m\nsettle 1h" => (2, :never_loaded)
@@ -125,8 +125,8 @@ test problem_with_load {
   "from day 3650001 00:00"              => :bad_day
   "from day -1 00:00"                   => :bad_day
   "from day 99999999999999999999 00:00" => :bad_day
-  "from day 2 24:00"                    => :bad_start
-  "from day 2 06:00:00"                 => :bad_start
+  "from day 2 24:00"                    => :bad_time_of_day
+  "from day 2 06:00:00"                 => :bad_time_of_day
   "from"                                => :unknown_command
   "from day 2"                          => :unknown_command
   "from 2 06:00"                        => :unknown_command
