@@ -1,11 +1,35 @@
 // These tests run the real main on a simulated machine.
 import server/scenarios { CommandResult, run_command }
 
-fn with_tool(scene: fn()) {
-  scenarios.run(main, autostart: false, files: [("pair", "farm 2 1\nshow\n")], scene)
+// Each run has a machine of its own.
+fn run_tool(arguments: Str, input: [u8] = [], files: [(Str, [u8])] = []) -> CommandResult {
+  var result = CommandResult {}
+  scenarios.run(main, autostart: false, files: files, () => {
+    result = run_command(arguments, input: input)
+  })
+
+  result
 }
 
-fn lines(all: [Str]) -> Text { all.join("\n") + "\n" }
+fn lines(all: [Str]) -> Text { all.map(line => "{line}\n").join("") }
+
+// The script succeeds, and prints just these lines.
+fn expect_printed(input: Str, printed: [Str]) {
+  expect run_tool("", input) == CommandResult { stdout: lines(printed) }
+}
+
+// The script is refused with that message, and nothing runs.
+fn expect_bad_script(input: Str, line: Int, message: Str) {
+  expect run_tool("", input)
+    == CommandResult { exit_code: 2, stderr: "spreader: line {line}: {message}\n" }
+}
+
+// The script succeeds. Returns what its last `settle` says.
+fn last_settle_of(input: Str) -> Text {
+  ran = run_tool("", input)
+  expect ran.exit_code == 0
+  copy (ran.stdout.lines().last_where(line => line.contains("settled in")) else panic("it settles"))
+}
 
 test "a script's loads, refusals and maps are printed" with scenarios {
   input = """
@@ -19,18 +43,14 @@ test "a script's loads, refusals and maps are printed" with scenarios {
     show
     """
 
-  with_tool(() => {
-    expect run_command("", input: input) == CommandResult {
-      stdout: lines([
-        "day 1 00:00:00  valve 1 loads schedule 12 (1 piece)",
-        "day 1 00:00:00  valve 1 refuses schedule 12, as it has 12",
-        "day 1 00:00:00  valve 4 is off, so it can't load schedule 13",
-        "day 1 00:00:00  1 valve is behind",
-        "  12*   0",
-        "   0   (0)",
-      ]),
-    }
-  })
+  expect_printed(input, [
+    "day 1 00:00:00  valve 1 loads schedule 12 (1 piece)",
+    "day 1 00:00:00  valve 1 refuses schedule 12, as it has 12",
+    "day 1 00:00:00  valve 4 is off, so it can't load schedule 13",
+    "day 1 00:00:00  1 valve is behind",
+    "  12*   0",
+    "   0   (0)",
+  ])
 }
 
 test "the map shows who is watering at that time of day, and who has power" with scenarios {
@@ -48,25 +68,26 @@ test "the map shows who is watering at that time of day, and who has power" with
     show
     """
 
-  with_tool(() => {
-    printed = run_command("", input: input).stdout
-    expect printed.lines().filter(line => not line.starts_with("day"))
-      == [" (1) (1)  1", "  1*  1*  1", "  1   1   1*"]
-  })
+  expect run_tool("", input).stdout.lines().filter(line => not line.starts_with("day"))
+    == [" (1) (1)  1", "  1*  1*  1", "  1   1   1*"]
 }
 
 test "a lone valve speaks once in each round" with scenarios {
-  with_tool(() => {
-    expect run_command("", input: "farm 1 1\nrun 1023s\nrun 2048s\nsettle 1s").stdout == lines([
-      "day 1 00:17:03  ran 17m3s: 10 announcements, 0 requests, 0 pieces",
-      "day 1 00:51:11  ran 34m8s: 2 announcements, 0 requests, 0 pieces",
-      "day 1 00:51:11  settled in 0s: 0 announcements, 0 requests, 0 pieces",
-    ])
-  })
+  input = """
+    farm 1 1
+    run 1023s
+    run 2048s
+    settle 1s
+    """
+
+  expect_printed(input, [
+    "day 1 00:17:03  ran 17m3s: 10 announcements, 0 requests, 0 pieces",
+    "day 1 00:51:11  ran 34m8s: 2 announcements, 0 requests, 0 pieces",
+    "day 1 00:51:11  settled in 0s: 0 announcements, 0 requests, 0 pieces",
+  ])
 }
 
 test "the seed decides a run, and each fault in a script changes it" with scenarios {
-  start = "farm 3 3\ncrashes every 1m\nwater 1-9 06:00 5m\nload 1 at 1\n"
   fault = each(
     "loss 50%",
     "repeats 50%",
@@ -76,42 +97,64 @@ test "the seed decides a run, and each fault in a script changes it" with scenar
     "tears 50%",
     "cut 1 2",
   )
-  with_tool(() => {
-    plain = run_command("--seed 7", input: "{start}run 10m")
-    expect plain.exit_code == 0 and run_command("--seed 7", input: "{start}run 10m") == plain
-    expect run_command("--seed 8", input: "{start}run 10m").stdout != plain.stdout
-    faulty = run_command("--seed 7", input: "{start}{fault}\nrun 10m")
-    expect faulty.exit_code == 0 and faulty.stdout != plain.stdout
-  })
+
+  input = """
+    farm 3 3
+    crashes every 1m
+    water 1-9 06:00 5m
+    load 1 at 1
+    run 10m
+    """
+
+  plain = run_tool("--seed 7", input)
+  expect plain.exit_code == 0 and run_tool("--seed 7", input) == plain
+  expect run_tool("--seed 8", input).stdout != plain.stdout
+  faulty = run_tool("--seed 7", input.replace("run 10m", "{fault}\nrun 10m"))
+  expect faulty.exit_code == 0 and faulty.stdout != plain.stdout
 }
 
 test "a farm that doesn't settle in time exits with 1" with scenarios {
-  with_tool(() => {
-    expect run_command("", input: "farm 3 1\nloss 100%\nload 1 at 1\nsettle 3s\nshow")
-      == CommandResult {
-        exit_code: 1,
-        stdout: lines([
-          "day 1 00:00:00  valve 1 loads schedule 1 (1 piece, no waterings)",
-          "day 1 00:00:03  not settled after 3s: 6 announcements, 0 requests, 0 pieces",
-        ]),
-        stderr: "spreader: 2 valves are still behind\n",
-      }
-  })
+  input = """
+    farm 3 1
+    loss 100%
+    load 1 at 1
+    settle 3s
+    show
+    """
+
+  expect run_tool("", input) == CommandResult {
+    exit_code: 1,
+    stdout: lines([
+      "day 1 00:00:00  valve 1 loads schedule 1 (1 piece, no waterings)",
+      "day 1 00:00:03  not settled after 3s: 6 announcements, 0 requests, 0 pieces",
+    ]),
+    stderr: "spreader: 2 valves are still behind\n",
+  }
 }
 
-test "a script can be a file, and a bad one exits with 2 before anything runs" with scenarios {
-  with_tool(() => {
-    expect run_command("pair").stdout == "day 1 00:00:00  0 valves are behind\n  0   0\n"
-    expect run_command("x")
-      == CommandResult { exit_code: 2, stderr: "spreader: \"x\": no such file or folder\n" }
-    expect run_command("--seed x pair").exit_code == 2
-    expect run_command("", input: [0xff])
-      == CommandResult { exit_code: 2, stderr: "spreader: the script isn't UTF-8\n" }
-    expect run_command("", input: "farm 2 1\nshow\noff 3") == CommandResult {
-      exit_code: 2,
-      stderr: "spreader: line 3: expected the number of a valve on this farm\n",
-    }
-  })
+test "a script can be a file, and a bad option or unreadable input exits with 2" with scenarios {
+  pair = """
+    farm 2 1
+    show
+    """
+
+  expect run_tool("pair", files: [("pair", pair)]).stdout
+    == lines(["day 1 00:00:00  0 valves are behind", "  0   0"])
+  expect run_tool("--seed x pair", files: [("pair", pair)]).exit_code == 2
+  expect run_tool("x")
+    == CommandResult { exit_code: 2, stderr: "spreader: \"x\": no such file or folder\n" }
+  expect run_tool("", [0xff])
+    == CommandResult { exit_code: 2, stderr: "spreader: the script isn't UTF-8\n" }
+}
+
+test "a bad script exits with 2 before anything runs" with scenarios {
+  input = """
+    farm 2 1
+    show
+    off 3
+    """
+
+  expect_bad_script(input, line: 3, "expected the number of a valve on this farm")
 }
 
 test "a broken rule is named, and exits with 3" with scenarios {
@@ -124,12 +167,6 @@ test "a broken rule is named, and exits with 3" with scenarios {
   scenarios.run(() => report_breach(breach), autostart: false, () => {
     expect run_command("")
       == CommandResult { exit_code: 3, stderr: "spreader: a rule was broken: {message}\n" }
-  })
-}
-
-fn expect_printed(input: Str, printed: [Str]) {
-  with_tool(() => {
-    expect run_command("", input: input) == CommandResult { stdout: lines(printed) }
   })
 }
 
@@ -445,17 +482,15 @@ test "a valve is behind if it would take a running or a waiting schedule" with s
 }
 
 test "a start on a day that's out of range is a bad script" with scenarios {
-  input = each(
-    "farm 2 1\nload 1 at 1\nload 2 at 1 from day 0 06:00\n",
-    "farm 2 1\nload 1 at 1 from day 3650000 00:00\nload 2 at 1 from day 3650001 00:00\n",
-  )
+  (good, bad) = each(("", "from day 0 06:00"), ("from day 3650000 00:00", "from day 3650001 00:00"))
 
-  with_tool(() => {
-    expect run_command("", input: input) == CommandResult {
-      exit_code: 2,
-      stderr: "spreader: line 3: expected a day from 1 to 3,650,000\n",
-    }
-  })
+  input = """
+    farm 2 1
+    load 1 at 1 {good}
+    load 2 at 1 {bad}
+    """
+
+  expect_bad_script(input, line: 3, "expected a day from 1 to 3,650,000")
 }
 
 test "`like` brings back a schedule that no valve holds any more" with scenarios {
@@ -592,22 +627,26 @@ test "`like` copies the load that was taken, and is the same schedule as if it w
   ])
 }
 
-test "`like 0` is a bad script, and so is a `like` after `from`" with scenarios {
-  (input, message) = each(
-    (
-      "farm 2 1\nload 1 at 1\nload 2 at 1 like 1\nload 3 at 1 like 0\n",
-      "expected a schedule number of 1 or more",
-    ),
-    (
-      "farm 2 1\nload 1 at 1\nload 2 at 1 like 1 from day 2 00:00\nload 3 at 1 from day 3 00:00 like 1\n",
-      "that isn't a command, or it has the wrong number of words",
-    ),
-  )
+test "`like 0` is a bad script" with scenarios {
+  input = """
+    farm 2 1
+    load 1 at 1
+    load 2 at 1 like 1
+    load 3 at 1 like 0
+    """
 
-  with_tool(() => {
-    expect run_command("", input: input)
-      == CommandResult { exit_code: 2, stderr: "spreader: line 4: {message}\n" }
-  })
+  expect_bad_script(input, line: 4, "expected a schedule number of 1 or more")
+}
+
+test "a `like` after `from` is a bad script" with scenarios {
+  input = """
+    farm 2 1
+    load 1 at 1
+    load 2 at 1 like 1 from day 2 00:00
+    load 3 at 1 from day 3 00:00 like 1
+    """
+
+  expect_bad_script(input, line: 4, "that isn't a command, or it has the wrong number of words")
 }
 
 test "a load with no waterings says so, after a refusal or through `like`" with scenarios {
@@ -779,45 +818,69 @@ test "the count of valves that were left out has commas" with scenarios {
   ])
 }
 
-// Takes a script's lines with `;` between them, and returns what its last `settle` says.
-fn last_settle_of(commands: Str) -> Text {
-  ran = run_command("", input: commands.replace("; ", "\n"))
-  expect ran.exit_code == 0
-  copy (ran.stdout.lines().last_where(line => line.contains("settled in")) else panic("it settles"))
-}
-
 // Valve 2 saves 96 of schedule 5's 100 pieces. It gets all of a short 10, and passes that on too.
 test "a schedule for later leaves an urgent one's saved pieces, even after a start" with scenarios {
   start = each("day 1 00:01", "day 9 00:00")
-  (like, pieces) = each((" like 5", 4), ("", 4 + 1))
-  with_tool(() => {
-    said = last_settle_of(
-      "farm 800 1; off 3-800; load 2 at 2 from {start}; water 1-800 06:00 30m; load 5 at 1; "
-        + "run 6s; off 1; run 2m; on 3; load 10 at 3{like} from day 10 00:00; run 6s; off 3; "
-        + "run 1m; on 1; settle 1h"
-    )
+  (like, pieces) = each(("like 5", 4), ("", 4 + 1))
+  input = """
+    farm 800 1
+    off 3-800
+    load 2 at 2 from {start}
+    water 1-800 06:00 30m
+    load 5 at 1
+    run 6s
+    off 1
+    run 2m
+    on 3
+    load 10 at 3 {like} from day 10 00:00
+    run 6s
+    off 3
+    run 1m
+    on 1
+    settle 1h
+    """
 
-    expect said.ends_with(", {pieces} pieces")
-  })
+  expect last_settle_of(input).ends_with(", {pieces} pieces")
 }
 
 // Valve 2 saves 96 of schedule 2's 100 pieces, and then hears of schedule 1.
-const newest_then_older = "farm 800 1; off 3-800; water 1-800 06:00 30m; load 2 at 1; run 6s; "
-  + "off 1; on 3; water 1-800 18:00 30m; load 1 at 3"
+const newest_then_older = """
+  farm 800 1
+  off 3-800
+  water 1-800 06:00 30m
+  load 2 at 1
+  run 6s
+  off 1
+  on 3
+  water 1-800 18:00 30m
+  load 1 at 3
+  """
 
 test "an older schedule leaves the newest one's saved pieces, even after a restart" with scenarios {
-  restart = each("off 2; on 2; ", "")
-  with_tool(() => {
-    said = last_settle_of("{newest_then_older}; {restart}run 3s; off 3; on 1; settle 1h")
-    expect said.ends_with(", 4 pieces")
-  })
+  power_cut = each("off 2", "")
+  input = """
+    {newest_then_older}
+    {power_cut}
+    on 2
+    run 3s
+    off 3
+    on 1
+    settle 1h
+    """
+
+  expect last_settle_of(input).ends_with(", 4 pieces")
 }
 
 test "a valve that keeps crashing takes an older schedule if the newest is gone" with scenarios {
   downtime = each("30s", "1s")
-  with_tool(() => {
-    _ = last_settle_of("{newest_then_older}; crashes every 2s; downtime {downtime}; settle 1d")
-  })
+  input = """
+    {newest_then_older}
+    crashes every 2s
+    downtime {downtime}
+    settle 1d
+    """
+
+  _ = last_settle_of(input)
 }
 
 // Few valves, numbers and waterings, so that a drawn script often uses one of them again.
@@ -835,8 +898,8 @@ data Load { valve: Int, number: Int, like: Int?, waterings: List<(Int, Int)>, da
 // A slow model of what's printed for a load, on a farm where no time passes.
 fn answer_to(load: Load, taken: [Load], is_off: Bool) -> Text {
   (valve, number) = (load.valve, load.number)
-  rivals = taken.filter(earlier => earlier.valve == valve and (load.day > 1 or earlier.day == 1))
-  held = rivals.map(earlier => earlier.number).max() else 0
+  to_beat = taken.filter(earlier => earlier.valve == valve and (load.day > 1 or earlier.day == 1))
+  held = to_beat.map(earlier => earlier.number).max() else 0
   same_number = taken.filter(earlier => earlier.number == number)
   if load.like is some(original) and not taken.any(earlier => earlier.number == original) {
     return "valve {valve} can't load schedule {number}, as no schedule {original} was loaded"
@@ -870,7 +933,7 @@ fn answer_to(load: Load, taken: [Load], is_off: Bool) -> Text {
 
 test "every load is taken or refused as a list of the earlier ones says" (acts: Acts)
     with scenarios {
-  var input = "farm 4 1\n", printed = "", taken = List<Load>(), is_off = [false; 4]
+  var input = "farm 4 1\n", printed = List<Text>(), taken = List<Load>(), is_off = [false; 4]
   for act in acts {
     match act {
       :load(valve, number, waters, Ending { like, day }) => {
@@ -889,7 +952,7 @@ test "every load is taken or refused as a list of the earlier ones says" (acts: 
         copying = if like is some(original) { " like {original}" } else { "" }
         input.add("load {number} at {valve}{copying}{from}\n")
         answer = answer_to(load, taken, is_off[valve - 1])
-        printed.add("day 1 00:00:00  {answer}\n")
+        printed.push("day 1 00:00:00  {answer}")
         if answer.contains(" loads ") { taken.push(load) }
       }
       :off(valve) | :on(valve) => {
@@ -899,9 +962,7 @@ test "every load is taken or refused as a list of the earlier ones says" (acts: 
     }
   }
 
-  with_tool(() => {
-    expect run_command("", input: input) == CommandResult { stdout: printed }
-  })
+  expect_printed(input, printed.map(line => line[..]))
 }
 
 const too_many_valves = "the farm is too large: it may have at most 1,000,000 valves"
@@ -912,30 +973,58 @@ const too_many_pairs =
 const too_many_waterings =
   "the schedule is too large: its waterings times the farm's valves may be at most 25,000,000"
 
-test "a script beyond a limit exits with 2, and names the line and the limit" with scenarios {
-  (input, line_number, message) = each(
-    ("farm 1000001 1\nload 1 at 1", 1, too_many_valves),
-    ("farm 4473 1 reach 4472\nload 1 at 1", 1, too_many_pairs),
-    (
-      "farm 100 100\nload 1 at 1\nwater 1-2500 06:00 30m\nwater 1 19:00 30m\nload 2 at 1",
-      4,
-      too_many_waterings,
-    ),
-    (
-      "farm 100 100\nwater 1-2500 06:00 30m\nload 1 at 1\nwater 1 19:00 30m\nload 2 at 1 like 1",
-      5,
-      too_many_waterings,
-    ),
-    (
-      "farm 100 100\nwater 1 06:00 1m\nload 2 at 1\nwater 1-2500 06:00 1m\nload 2 at 1\n"
-        + "water 2 06:00 1m\nload 3 at 1 like 2",
-      7,
-      too_many_waterings,
-    ),
-  )
+test "a farm with too many valves is a bad script" with scenarios {
+  input = """
+    farm 1000001 1
+    load 1 at 1
+    """
 
-  with_tool(() => {
-    expect run_command("", input: input)
-      == CommandResult { exit_code: 2, stderr: "spreader: line {line_number}: {message}\n" }
-  })
+  expect_bad_script(input, line: 1, too_many_valves)
+}
+
+test "a farm with too many pairs within reach is a bad script" with scenarios {
+  input = """
+    farm 4473 1 reach 4472
+    load 1 at 1
+    """
+
+  expect_bad_script(input, line: 1, too_many_pairs)
+}
+
+test "a schedule passes the limit at the `water` line that makes it too large" with scenarios {
+  input = """
+    farm 100 100
+    load 1 at 1
+    water 1-2500 06:00 30m
+    water 1 19:00 30m
+    load 2 at 1
+    """
+
+  expect_bad_script(input, line: 4, too_many_waterings)
+}
+
+test "a copy passes the limit at its `load` line" with scenarios {
+  input = """
+    farm 100 100
+    water 1-2500 06:00 30m
+    load 1 at 1
+    water 1 19:00 30m
+    load 2 at 1 like 1
+    """
+
+  expect_bad_script(input, line: 5, too_many_waterings)
+}
+
+test "a copy counts as the largest load under that number, even one that's refused" with scenarios {
+  input = """
+    farm 100 100
+    water 1 06:00 1m
+    load 2 at 1
+    water 1-2500 06:00 1m
+    load 2 at 1
+    water 2 06:00 1m
+    load 3 at 1 like 2
+    """
+
+  expect_bad_script(input, line: 7, too_many_waterings)
 }
