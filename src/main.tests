@@ -1,5 +1,5 @@
-// These tests run the real main on a simulated machine. They cover its input, its exit codes and
-// its map. Each main_*.tests file covers one subject of a script, with the helpers from here.
+// These tests run the real main on a simulated machine. They cover its input, its map, its counts
+// and its exit codes. Each main_*.tests file covers one other subject, with the helpers from here.
 import server/scenarios { CommandResult, run_command }
 
 // Each run has a machine of its own.
@@ -38,6 +38,29 @@ test "a script can be a file, and a bad option or unreadable input exits with 2"
     == CommandResult { exit_code: 2, stderr: "spreader: \"x\": no such file or folder\n" }
   expect run_tool("", [0xff])
     == CommandResult { exit_code: 2, stderr: "spreader: the script isn't UTF-8\n" }
+}
+
+test "a script may have comments and blank lines, and write a time in several ways" with scenarios {
+  input = """
+    # Two beds.
+
+    farm 2 1
+    water 1-2 6:05 1h30m  # At dawn.
+    load 1 at 2
+    off 1-2
+    run 365m
+    on 1-2
+    show
+    """
+
+  expect run_tool("--seed 7 plan.txt", files: [("plan.txt", input)]) == CommandResult {
+    stdout: lines([
+      "day 1 00:00:00  valve 2 loads schedule 1 (1 piece)",
+      "day 1 06:05:00  ran 6h5m: 0 announcements, 0 requests, 0 pieces",
+      "day 1 06:05:00  1 valve is behind",
+      "  0   1*",
+    ]),
+  }
 }
 
 test "the seed decides a run, and each fault in a script changes it" with scenarios {
@@ -107,6 +130,32 @@ test "the map shows who is watering at that time of day, and who has power" with
     == [" (1) (1)  1", "  1*  1*  1", "  1   1   1*"]
 }
 
+test "reach is measured in a straight line" with scenarios {
+  input = """
+    farm 4 3 reach 3
+    water 1 00:00 1h
+    load 1 at 1
+    off 2-12
+    on 8
+    show
+    off 8
+    on 11
+    show
+    """
+
+  expect_printed(input, [
+    "day 1 00:00:00  valve 1 loads schedule 1 (1 piece)",
+    "day 1 00:00:00  0 valves are behind",
+    "  1* (0) (0) (0)",
+    " (0) (0) (0)  0",
+    " (0) (0) (0) (0)",
+    "day 1 00:00:00  1 valve is behind",
+    "  1* (0) (0) (0)",
+    " (0) (0) (0) (0)",
+    " (0) (0)  0  (0)",
+  ])
+}
+
 test "a lone valve speaks once in each round" with scenarios {
   input = """
     farm 1 1
@@ -119,6 +168,24 @@ test "a lone valve speaks once in each round" with scenarios {
     "day 1 00:17:03  ran 17m3s: 10 announcements, 0 requests, 0 pieces",
     "day 1 00:51:11  ran 34m8s: 2 announcements, 0 requests, 0 pieces",
     "day 1 00:51:11  settled in 0s: 0 announcements, 0 requests, 0 pieces",
+  ])
+}
+
+test "a load makes a quiet valve speak quickly again" with scenarios {
+  input = """
+    farm 1 1
+    run 1023s
+    run 2048s
+    water 1 06:00 30m
+    load 1 at 1
+    run 7s
+    """
+
+  expect_printed(input, [
+    "day 1 00:17:03  ran 17m3s: 10 announcements, 0 requests, 0 pieces",
+    "day 1 00:51:11  ran 34m8s: 2 announcements, 0 requests, 0 pieces",
+    "day 1 00:51:11  valve 1 loads schedule 1 (1 piece)",
+    "day 1 00:51:18  ran 7s: 3 announcements, 0 requests, 0 pieces",
   ])
 }
 
@@ -141,6 +208,25 @@ test "a farm that doesn't settle in time exits with 1" with scenarios {
   }
 }
 
+test "a `settle` can run out of time in less than a second" with scenarios {
+  input = """
+    farm 3 1
+    water 1-3 06:00 30m
+    load 1 at 1
+    settle 400ms
+    show
+    """
+
+  expect run_tool("", input) == CommandResult {
+    exit_code: 1,
+    stdout: lines([
+      "day 1 00:00:00  valve 1 loads schedule 1 (1 piece)",
+      "day 1 00:00:00  not settled after 400ms: 0 announcements, 0 requests, 0 pieces",
+    ]),
+    stderr: "spreader: 2 valves are still behind\n",
+  }
+}
+
 test "a bad script exits with 2 before anything runs" with scenarios {
   input = """
     farm 2 1
@@ -149,6 +235,17 @@ test "a bad script exits with 2 before anything runs" with scenarios {
     """
 
   expect_bad_script(input, line: 3, "expected the number of a valve on this farm")
+}
+
+test "a `water` line that no load takes is a bad script" with scenarios {
+  input = """
+    farm 2 1
+    load 1 at 1
+    water 1-2 06:00 30m
+    show
+    """
+
+  expect_bad_script(input, line: 3, "no `load` comes after this `water`")
 }
 
 test "a broken rule is named, and exits with 3" with scenarios {

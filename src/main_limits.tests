@@ -65,3 +65,14 @@ test "a copy counts as the largest load under that number, even one that's refus
 
   expect_bad_script(input, line: 7, too_many_waterings)
 }
+
+test "the whole of a `settle`'s limit counts towards the clock's 10,000 years" with scenarios {
+  input = """
+    farm 1 1
+    off 1
+    run 3650000d
+    settle 1ms
+    """
+
+  expect_bad_script(input, line: 4, "the simulated clock only runs for 10,000 years")
+}

@@ -147,6 +147,30 @@ test "a valve's own refusals come first, and a refused load uses no number" with
   ])
 }
 
+test "a load restarts a valve that has crashed, whether it's taken or refused" with scenarios {
+  input = """
+    farm 3 1
+    crashes every 1ms
+    run 1ms
+    water 1-3 00:00 1h
+    load 1 at 1
+    load 2 at 3 like 9
+    show
+    off 2
+    show
+    """
+
+  expect_printed(input, [
+    "day 1 00:00:00  ran 1ms: 0 announcements, 0 requests, 0 pieces, 3 crashes (0 mid-write)",
+    "day 1 00:00:00  valve 1 loads schedule 1 (1 piece)",
+    "day 1 00:00:00  valve 3 can't load schedule 2, as no schedule 9 was loaded",
+    "day 1 00:00:00  2 valves are behind",
+    "  1* (0)  0",
+    "day 1 00:00:00  0 valves are behind",
+    "  1* (0)  0",
+  ])
+}
+
 test "a load with no waterings says so, after a refusal or through `like`" with scenarios {
   input = """
     farm 2 1

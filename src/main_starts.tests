@@ -69,6 +69,35 @@ test "a watering that's moved to tomorrow's schedule isn't done twice today" wit
   ])
 }
 
+test "a schedule that takes over during one of its waterings gives the rest of it" with scenarios {
+  input = """
+    farm 1 1
+    water 1 22:00 2h
+    load 1 at 1
+    water 1 23:30 2h
+    load 2 at 1 from day 2 00:00
+    off 1
+    run 1d1h29m
+    on 1
+    show
+    off 1
+    run 1m
+    on 1
+    show
+    """
+
+  expect_printed(input, [
+    "day 1 00:00:00  valve 1 loads schedule 1 (1 piece)",
+    "day 1 00:00:00  valve 1 loads schedule 2 (1 piece), to start day 2 00:00",
+    "day 2 01:29:00  ran 1d1h29m: 0 announcements, 0 requests, 0 pieces",
+    "day 2 01:29:00  0 valves are behind",
+    "  2*",
+    "day 2 01:30:00  ran 1m: 0 announcements, 0 requests, 0 pieces",
+    "day 2 01:30:00  0 valves are behind",
+    "  2",
+  ])
+}
+
 test "a higher number replaces the waiting schedule, and a lower one is refused" with scenarios {
   input = """
     farm 1 1
