@@ -134,7 +134,7 @@ test "a power cut while pieces are being copied or erased costs none of them" (s
   }
 }
 
-// A slow model, from the ticket's words.
+// A slow model of the rules under "Schedules that wait" in README.md.
 data Model { running: Schedule, waiting: Schedule? = none, now: Duration = 0s }
 
 fn Model.pass(edit self, time: Duration) {
@@ -209,8 +209,9 @@ fn Agenda.count_missing(self, label: Label) -> Int { @missing(label, 16).size }
 // A piece of that schedule came at that time.
 data Arrival { label: Label, at: Duration }
 
-// From NOTES.md: whether a piece of `next` may take the place of one of `lost`. There's room for
-// one schedule that has started and one that hasn't. Given more, one that came early gives way.
+// From "Saved pieces" in NOTES.md: whether a piece of `next` may take the place of one of `lost`.
+// There's room for one schedule that has started and one that hasn't. Given more, one that came
+// early gives way.
 fn may_displace(next: Label, lost: Label, arrivals: [Arrival], now: Duration) -> Bool {
   if (next.start <= now) == (lost.start <= now) { return next != lost }
   if lost.start > now { return false }

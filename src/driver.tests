@@ -3,6 +3,19 @@ import ./samples { sample }
 import ./schedule { Label, Version }
 import ./script { Valves, Water }
 
+// Returns four valves in a line, which lose messages, crash and tear their writes.
+fn faulty_farm(seed: Int) -> Mesh {
+  var mesh = Mesh.new(Farm.new(4, 1), seed), loader = Loader.new()
+  for fault in [Command.loss(20), :crashes(1m), :tears(20)] { obey(edit mesh, edit loader, fault) }
+  mesh
+}
+
+fn printed_by(edit mesh: Mesh, edit loader: Loader, command: Command) -> List<Text> {
+  earlier = Console.print.calls.size
+  obey(edit mesh, edit loader, command)
+  Console.print.calls[earlier..].map(call => copy call.args.t)
+}
+
 test "each setting changes what it names, and leaves the others alone" {
   settings: List<Command> = [
     :loss(1),
@@ -76,13 +89,13 @@ fn Act.line(self) -> Text {
   }
 }
 
+fn commands_for(acts: [Act]) -> List<Command> {
+  script.parse("farm 4 1\n{acts.map(act => act.line()).join("\n")}").commands
+}
+
 test "in one run, a number stands for one schedule at every valve" (seed: Int, acts: Acts) {
-  faults = "loss 20%\ncrashes every 1m\ntears 20%"
-  parsed = script.parse("farm 4 1\n{faults}\n{acts.map(act => act.line()).join("\n")}")
-  var mesh = Mesh.new(Farm.new(4, 1), seed)
-  var loader = Loader.new()
-  var first_seen = Map<Version, Label>()
-  for command in parsed.commands {
+  var mesh = faulty_farm(seed), loader = Loader.new(), first_seen = Map<Version, Label>()
+  for command in commands_for(acts) {
     obey(edit mesh, edit loader, command)
     for id in 1..=4 {
       held = mesh.held_by(id)
@@ -102,11 +115,7 @@ test "a schedule loaded with `like` spreads and waters as if it were typed out" 
   seed: Int,
   visits: Visits,
 ) {
-  var copied = Mesh.new(Farm.new(4, 1), seed), copier = Loader.new(), typist = Loader.new()
-  for fault in [Command.loss(20), :crashes(1m), :tears(20)] {
-    obey(edit copied, edit copier, fault)
-  }
-
+  var copied = faulty_farm(seed), copier = Loader.new(), typist = Loader.new()
   var typed = copy copied, taken = Map<Version, List<Water>>()
   for minute, visit in visits {
     var line = Load { valve: visit.valve, version: visit.version, start: (visit.start - 1) * 2m }
@@ -133,18 +142,11 @@ test "a schedule loaded with `like` spreads and waters as if it were typed out" 
   }
 }
 
-fn printed_by(edit mesh: Mesh, edit loader: Loader, command: Command) -> List<Text> {
-  earlier = Console.print.calls.size
-  obey(edit mesh, edit loader, command)
-  Console.print.calls[earlier..].map(call => copy call.args.t)
-}
-
 test "a load names the waiting schedule exactly when the valve loses it" (
   seed: Int,
   visits: Visits,
 ) {
-  var mesh = Mesh.new(Farm.new(4, 1), seed), loader = Loader.new()
-  for fault in [Command.loss(20), :crashes(1m), :tears(20)] { obey(edit mesh, edit loader, fault) }
+  var mesh = faulty_farm(seed), loader = Loader.new()
   for visit in visits {
     load = Load { valve: visit.valve, version: visit.version, start: (visit.start - 1) * 2m }
     was_waiting = mesh.held_by(visit.valve).waiting
@@ -159,7 +161,8 @@ test "a load names the waiting schedule exactly when the valve loses it" (
   }
 }
 
-// A slow model, from the ticket's words, which compares each valve with every other.
+// A slow model, which compares each valve with every other. A valve is left out if it would take a
+// schedule that another runs or has waiting, regardless of power and paths.
 fn left_out(mesh: Mesh) -> Int {
   all = List.filled_by(mesh.farm.size(), at => mesh.held_by(at + 1))
   all.count(own => all.any(other => [other.running, other.waiting else other.running].any(label => {
@@ -172,10 +175,8 @@ test "only a settle that succeeds counts the valves that would take another's sc
   seed: Int,
   acts: Acts,
 ) {
-  faults = "loss 20%\ncrashes every 1m\ntears 20%"
-  parsed = script.parse("farm 4 1\n{faults}\n{acts.map(act => act.line()).join("\n")}")
-  var mesh = Mesh.new(Farm.new(4, 1), seed), loader = Loader.new()
-  for command in parsed.commands {
+  var mesh = faulty_farm(seed), loader = Loader.new()
+  for command in commands_for(acts) {
     obey(edit mesh, edit loader, command)
     var settled = copy mesh
     said = printed_by(edit settled, edit loader, :settle(20s)) catch Unsettled(_) {
