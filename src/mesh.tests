@@ -2,12 +2,15 @@ import ./samples { sample }
 
 const stormy = Radio { loss: 40, repeats: 20, max_delay: 3s }
 
-fn Mesh.load_sample(edit self, id: ValveId, version: Version, pieces: Int, flavor: Int = 0) {
-  expect @load(id, version, sample(version, pieces, flavor).waterings()) is :loaded(_)
-}
-
-fn Mesh.load_for(edit self, start: Start, id: ValveId, version: Version, pieces: Int) {
-  expect @load(id, version, sample(version, pieces).waterings(), start) is :loaded(_)
+fn Mesh.load_sample(
+  edit self,
+  id: ValveId,
+  version: Version,
+  pieces: Int,
+  flavor: Int = 0,
+  start: Start = 0s,
+) {
+  expect @load(id, version, sample(version, pieces, flavor).waterings(), start) is :loaded(_)
 }
 
 // Returns the running and the waiting number of each valve.
@@ -18,10 +21,12 @@ fn Mesh.numbers(self) -> List<(Int, Int?)> {
   })
 }
 
-fn Mesh.versions(self) -> List<Version> { @nodes.map(node => node.held.running.version) }
-
 fn Mesh.all_hold(self, schedule: Schedule) -> Bool {
   @nodes.all(node => node.state is :up(valve) and valve.agenda.running() == schedule)
+}
+
+fn Mesh.labels_in_flash(self) -> List<Holding> {
+  @nodes.map(node => Agenda.open(node.memory().saved, @now).holding)
 }
 
 // Gives the timers an hour to lengthen, and then counts what's said in ten longest rounds.
@@ -65,7 +70,7 @@ test "a schedule stops at a cut link, and crosses when it's mended a week later"
   mesh.farm.cut(2, 3)
   mesh.load_sample(1, 1, 3)
   mesh.run(7 * 24h)
-  expect mesh.versions() == [1, 1, 0, 0] and mesh.behind() == []
+  expect mesh.numbers() == [(1, none), (1, none), (0, none), (0, none)] and mesh.behind() == []
   mesh.farm.link(2, 3)
   expect mesh.settle(30m) and mesh.all_hold(sample(1, 3))
 }
@@ -97,7 +102,7 @@ test "a valve that was off for a month catches up in seconds, and passes the sch
   expect mesh.load(1, 1, []) == :refused(:not_newer_than(1))
   mesh.load_sample(1, 2, 3)
   mesh.run(30 * 24h)
-  expect mesh.versions() == [2, 1, 1] and mesh.behind() == []
+  expect mesh.numbers() == [(2, none), (1, none), (1, none)] and mesh.behind() == []
   mesh.switch_on(2)
   expect mesh.settle(15s) and mesh.all_hold(sample(2, 3))
 }
@@ -108,7 +113,7 @@ test "a long schedule gets through while valves keep crashing in the middle of s
   mesh.set_crashes(Crashes { uptime: 2m, downtime: 10s, tears: 25 })
   for version in 1..=3 {
     mesh.load_sample(1, version, 30)
-    expect mesh.settle(6h) and mesh.versions().all(held => held == version)
+    expect mesh.settle(6h) and mesh.numbers().all(held => held == (version, none))
   }
 
   expect mesh.counts.tears > 50 and mesh.counts.crashes > mesh.counts.tears + 20
@@ -130,7 +135,7 @@ test "a tear can leave the last piece saved, lost or garbled, and only a saved o
     is_saved = pieces.has(next.pieces[0])
     if is_saved { saved += 1 } else if pieces == previous.pieces { lost += 1 } else { garbled += 1 }
     mesh.run(1m)
-    expect mesh.versions() == [2, if is_saved { 2 } else { 1 }]
+    expect mesh.numbers() == [(2, none), (if is_saved { 2 } else { 1 }, none)]
   }
 
   expect saved > 0 and lost > 0 and garbled > 0
@@ -151,7 +156,7 @@ test "a farm isn't settled while its only holder is down from saving the last pi
 
     saved += 1
     expect mesh.behind() == [3]
-    expect mesh.settle(1h) and mesh.versions() == [1, 1, 1]
+    expect mesh.settle(1h) and mesh.numbers() == [(1, none), (1, none), (1, none)]
   }
 
   expect saved > 0
@@ -237,7 +242,7 @@ test "when the only holder dies halfway, the others agree on the newest that the
   expect 0 < mesh.counts.pieces < 100
   mesh.switch_off(1)
   mesh.load_sample(3, 2, 5)
-  expect mesh.settle(1m) and mesh.versions() == [3, 2, 2]
+  expect mesh.settle(1m) and mesh.numbers() == [(3, none), (2, none), (2, none)]
   expect mesh.idle_chatter() <= 2 * 11
   mesh.switch_on(1)
   expect mesh.settle(1m) and mesh.all_hold(sample(3, 100))
@@ -298,7 +303,7 @@ test "a path leads through a valve that has crashed, and not through one that's 
   // It was due to restart, and now stays off.
   mesh.switch_off(2)
   mesh.run(1h)
-  expect mesh.behind() == [] and mesh.versions() == [1, 0, 0]
+  expect mesh.behind() == [] and mesh.numbers() == [(1, none), (0, none), (0, none)]
 }
 
 test "a message that's on its way when its link is cut still arrives" {
@@ -315,7 +320,7 @@ test "a schedule spreads ahead, waits in quiet, and starts everywhere at once wi
 ) {
   var mesh = Mesh.new(Farm.new(3, 2), seed)
   mesh.radio = stormy
-  mesh.load_for(24h + 2m, 1, 2, 3)
+  mesh.load_sample(1, 2, 3, start: 24h + 2m)
   expect mesh.settle(3h) and mesh.numbers().all(held => held == (0, 2))
   expect mesh.idle_chatter() <= 6 * 11
 
@@ -330,9 +335,9 @@ test "a valve that missed a whole schedule gets it, and the one that now waits" 
   var mesh = Mesh.new(Farm.new(3, 1), seed)
   mesh.radio = stormy
   mesh.switch_off(3)
-  mesh.load_for(4h, 1, 2, 3)
+  mesh.load_sample(1, 2, 3, start: 4h)
   mesh.run(4h)
-  mesh.load_for(48h, 1, 3, 3)
+  mesh.load_sample(1, 3, 3, start: 48h)
   expect mesh.settle(3h) and mesh.numbers() == [(2, 3), (2, 3), (0, none)]
   mesh.switch_on(3)
   expect mesh.settle(3h) and mesh.numbers().all(held => held == (2, 3))
@@ -342,17 +347,17 @@ test "two long schedules both get through while valves keep crashing as they sav
   var mesh = Mesh.new(Farm.new(3, 2), each(1..4))
   mesh.radio = stormy
   mesh.set_crashes(Crashes { uptime: 2m, downtime: 10s, tears: 25 })
-  mesh.load_for(48h, 1, 10, 30)
+  mesh.load_sample(1, 10, 30, start: 48h)
   mesh.load_sample(6, 5, 30)
   expect mesh.settle(12h) and mesh.numbers().all(held => held == (5, 10))
 }
 
 test "a replaced schedule that starts at a valve that was cut off spreads from there" {
   var mesh = Mesh.new(Farm.new(2, 1), each(1..4))
-  mesh.load_for(1h, 1, 2, 1)
+  mesh.load_sample(1, 2, 1, start: 1h)
   expect mesh.settle(1m)
   mesh.farm.cut(1, 2)
-  mesh.load_for(48h, 1, 3, 1)
+  mesh.load_sample(1, 3, 1, start: 48h)
   mesh.run(2h)
   expect mesh.numbers() == [(0, 3), (2, none)]
   mesh.farm.link(1, 2)
@@ -361,7 +366,7 @@ test "a replaced schedule that starts at a valve that was cut off spreads from t
 
 test "a start in the middle of a spread makes no piece go twice" {
   var mesh = Mesh.new(Farm.new(2, 1), each(1..4))
-  mesh.load_for(4s, 1, 1, 100)
+  mesh.load_sample(1, 1, 100, start: 4s)
   mesh.run(4s)
   expect 0 < mesh.counts.pieces < 100
   expect mesh.settle(1m) and mesh.counts.pieces == 100
@@ -370,7 +375,7 @@ test "a start in the middle of a spread makes no piece go twice" {
 test "a tear in a schedule for later costs an urgent one no piece, even after a start" (seed: Int) {
   urgent = sample(5, 9)
   var mesh = Mesh.new(Farm.new(2, 1, reach: 0), seed)
-  mesh.load_for(1m, 2, 2, 1)
+  mesh.load_sample(2, 2, 1, start: 1m)
   for piece in urgent.pieces[..8] { mesh.deliver(2, 1, :piece(piece)) }
   mesh.run(2m)
   mesh.set_crashes(Crashes { tears: 100 })
@@ -416,7 +421,7 @@ test "the referee stops a run in which a valve restarts without the schedule tha
 
 test "the referee stops a run in which a valve's clock starts a schedule early" {
   var mesh = Mesh.new(Farm.new(1, 1), 1)
-  mesh.load_for(1h, 1, 1, 1)
+  mesh.load_sample(1, 1, 1, start: 1h)
   :up(valve) = edit mesh.nodes[0].state else panic("it's up")
   _ = valve.wake(1h)
   expect mesh.run(1s) fails :early(1, 1)
@@ -484,10 +489,6 @@ test "whatever happens, the newest schedule ends up everywhere and the farm goes
 
   mesh.set_crashes(Crashes {})
   expect mesh.idle_chatter() <= 6 * 11
-}
-
-fn Mesh.labels_in_flash(self) -> List<Holding> {
-  @nodes.map(node => Agenda.open(node.memory().saved, @now).holding)
 }
 
 // A slow model of `behind`, which reads the flash and passes each label on a hop at a time.
@@ -559,8 +560,8 @@ test "however it restarts, a valve takes an older schedule after just 20 unanswe
   start = each(0s, 24h)
   (older, newest) = (sample(1, 1, start: start), sample(2, 4, start: start))
   var mesh = Mesh.new(Farm.new(2, 1, reach: 0), seed), asked_at_last_word = 0
-  mesh.load_for(start, 1, 1, 1)
-  mesh.load_for(start, 1, 2, 4)
+  mesh.load_sample(1, 1, 1, start: start)
+  mesh.load_sample(1, 2, 4, start: start)
   for knock in [Knock.piece(1)] + knocks {
     mesh.set_crashes(Crashes { tears: if knock is :torn_piece(_) { 100 } else { 0 } })
     match knock {
