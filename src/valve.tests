@@ -1,9 +1,10 @@
 import random
 import ./samples { sample }
 
-fn valve_running(schedule: Schedule) -> Valve {
+fn valve_running(running: Schedule, waiting: Schedule? = none) -> Valve {
   var valve = Valve.boot(1, Memory {}, 0s, random.new(1))
-  expect valve.load(0s, schedule)
+  expect valve.load(0s, running)
+  if waiting is some(next) { expect valve.load(0s, next) }
   valve
 }
 
@@ -50,46 +51,10 @@ test "a valve that has gone quiet announces a load within a second" {
   expect valve.run_until(2h + 1s) == [announcing(sample(2, 1))]
 }
 
-// A real valve meets the conditions of this proof too.
-test "neighbors that agreed earlier, and one that keeps agreeing, can't hush news of a dispute" {
-  var valve = valve_running(sample(2, 1))
-  now = each(100ms, 999ms, 2h)
-  _ = valve.run_until(now)
-  for neighbor in [7, 8] { valve.receive(now, neighbor, :announce(valve.holding())) }
-
-  news = Heard { at: now, from: 9, message: announcing(each(sample(1, 1), sample(3, 1))) }
-  echoes = List.filled_by(20, tenths => Heard {
-    at: now + tenths * 100ms,
-    from: 7,
-    message: :announce(valve.holding()),
-  })
-
-  expect speaks_up_quickly(valve, news, echoes, ally: 7)
-}
-
 test "two neighbors that say the same thing keep a valve quiet" {
   var valve = valve_running(sample(2, 1))
   for neighbor in [7, 8] { valve.receive(0s, neighbor, :announce(valve.holding())) }
   expect valve.run_until(1s) == []
-}
-
-// A real valve meets the conditions of this proof too.
-test "a valve that two neighbors have spoken for lets its turn pass" {
-  valve = valve_running(sample(2, 1))
-  heard = Heard { at: 0s, from: 7, message: :announce(valve.holding()) }
-  expect keeps_quiet_for_two(valve, heard, Heard { ..heard, from: 8 }, woken_at: 999ms)
-}
-
-// A real valve meets the conditions of this proof too.
-test "a valve that hears only its own version lengthens its rounds" {
-  valve = valve_running(sample(2, 1))
-  events = List.filled_by(3000, second => if second % 7 == 0 {
-    Event.hear(second * 1s, 7, :announce(valve.holding()))
-  } else {
-    :wake(second * 1s)
-  })
-
-  expect quiets_down(valve, events)
 }
 
 test "a valve asks the holder that it heard last, for just what it lacks" {
@@ -122,23 +87,6 @@ test "a valve switches on hearing each piece once, in any order, whatever it ran
   }
 
   expect valve.agenda.running().label == next.label
-}
-
-// A real valve meets the conditions of this proof, so it isn't about nothing.
-test "between the pieces, a valve may hear other things and even give up asking" {
-  (running, next) = (sample(2, 1), sample(4, 2))
-  expect switches_once_sent_every_piece(
-    valve_running(running),
-    next,
-    [
-      :hear(0s, 7, :piece(next.pieces[1])),
-      :hear(0s, 8, announcing(sample(3, 1))),
-      :hear(0s, 9, :piece(sample(1, 2).pieces[1])),
-    ]
-      + List.filled_by(30, second => Event.wake(second * 1s))
-      + [:hear(1h, 7, :piece(next.pieces[0]))],
-    until: 1h,
-  )
 }
 
 type Length = Int where 1 <= it <= 5
@@ -289,7 +237,7 @@ test "after a restart, a valve asks the same holder, and no sooner than it would
 }
 
 test "a valve doesn't go on asking for a schedule that a start passed while it was off" {
-  var valve = valve_with(sample(1, 1), sample(3, 1, start: 1h))
+  var valve = valve_running(sample(1, 1), sample(3, 1, start: 1h))
   valve.receive(0s, 7, announcing(sample(2, 1)))
   valve = Valve.boot(1, valve.memory(), 1h, random.new(1))
   expect requests_in(valve.run_until(2h)) == []
@@ -315,15 +263,9 @@ test "a valve isn't upset by any messages at all" (heard: List<(ValveId, Message
   expect valve.run_until(now + 1h + 10_240s).size <= 11
 }
 
-fn valve_with(running: Schedule, waiting: Schedule) -> Valve {
-  var valve = valve_running(running)
-  expect valve.load(0s, waiting)
-  valve
-}
-
 test "a valve is due at a start, and changes over then without a word" {
   start = 200 * 1m
-  var valve = valve_with(sample(100, 1), sample(200, 1, start: start))
+  var valve = valve_running(sample(100, 1), sample(200, 1, start: start))
   _ = valve.run_until(start - 1us)
   expect valve.is_open(100) and not valve.is_open(200) and valve.due_at() == start
   expect valve.run_until(start + 1m) == []
@@ -332,7 +274,7 @@ test "a valve is due at a start, and changes over then without a word" {
 
 test "a valve announces both of its schedules, and sends pieces of either" {
   (running, waiting) = (sample(2, 2), sample(3, 2, start: 1h))
-  var valve = valve_with(running, waiting)
+  var valve = valve_running(running, waiting)
   for whole in [waiting, running] {
     valve.receive(0s, 7, :request(Request { to: 1, label: whole.label, indexes: [1] }))
   }
@@ -343,7 +285,7 @@ test "a valve announces both of its schedules, and sends pieces of either" {
 
 test "a valve that has gone quiet speaks up if a neighbor has something else waiting, or nothing" {
   (running, waiting) = (sample(2, 1), sample(4, 1, start: 24h))
-  var valve = valve_with(running, waiting)
+  var valve = valve_running(running, waiting)
   _ = valve.run_until(2h)
   valve.receive(2h, 7, each(announcing(running), announcing(running, sample(3, 1, start: 24h))))
   expect valve.run_until(2h + 1s) == [announcing(running, waiting)]
@@ -351,7 +293,7 @@ test "a valve that has gone quiet speaks up if a neighbor has something else wai
 
 test "announcements that were on their way at a start still keep a valve quiet" {
   (running, waiting) = (sample(1, 1), sample(2, 1, start: 100ms))
-  var valve = valve_with(running, waiting)
+  var valve = valve_running(running, waiting)
   for neighbor in [7, 8] { valve.receive(100ms, neighbor, announcing(running, waiting)) }
   expect valve.run_until(1s) == []
 }
@@ -371,7 +313,7 @@ test "a schedule whose start has come is fetched before a higher one for later" 
 
 test "at a start, a valve stops sending and asking for lower schedules, but not the new one" {
   (running, waiting) = (sample(1, 1), sample(3, 1, start: 10ms))
-  var valve = valve_with(running, waiting)
+  var valve = valve_running(running, waiting)
   valve.receive(0s, 7, announcing(sample(2, 1)))
   for whole in [running, waiting] {
     valve.receive(0s, 8, :request(Request { to: 1, label: whole.label, indexes: [0] }))
@@ -453,4 +395,55 @@ test "the newest schedule's pieces go only after 20 unanswered requests, whateve
   // It still gives up on them all in the end.
   _ = valve.run_until(now + 1m)
   expect requests_in(valve.run_until(now + 1h)) == []
+}
+
+// The last four tests show that a real valve meets the conditions of the functions that are proved
+// in src/valve_proofs.stet, so those proofs aren't about nothing.
+test "between the pieces, a valve may hear other things and even give up asking" {
+  (running, next) = (sample(2, 1), sample(4, 2))
+  expect switches_once_sent_every_piece(
+    valve_running(running),
+    next,
+    [
+      :hear(0s, 7, :piece(next.pieces[1])),
+      :hear(0s, 8, announcing(sample(3, 1))),
+      :hear(0s, 9, :piece(sample(1, 2).pieces[1])),
+    ]
+      + List.filled_by(30, second => Event.wake(second * 1s))
+      + [:hear(1h, 7, :piece(next.pieces[0]))],
+    until: 1h,
+  )
+}
+
+test "neighbors that agreed earlier, and one that keeps agreeing, can't hush news of a dispute" {
+  var valve = valve_running(sample(2, 1))
+  now = each(100ms, 999ms, 2h)
+  _ = valve.run_until(now)
+  for neighbor in [7, 8] { valve.receive(now, neighbor, :announce(valve.holding())) }
+
+  news = Heard { at: now, from: 9, message: announcing(each(sample(1, 1), sample(3, 1))) }
+  echoes = List.filled_by(20, tenths => Heard {
+    at: now + tenths * 100ms,
+    from: 7,
+    message: :announce(valve.holding()),
+  })
+
+  expect speaks_up_quickly(valve, news, echoes, ally: 7)
+}
+
+test "a valve that hears only its own version lengthens its rounds" {
+  valve = valve_running(sample(2, 1))
+  events = List.filled_by(3000, second => if second % 7 == 0 {
+    Event.hear(second * 1s, 7, :announce(valve.holding()))
+  } else {
+    :wake(second * 1s)
+  })
+
+  expect quiets_down(valve, events)
+}
+
+test "a valve that two neighbors have spoken for lets its turn pass" {
+  valve = valve_running(sample(2, 1))
+  heard = Heard { at: 0s, from: 7, message: :announce(valve.holding()) }
+  expect keeps_quiet_for_two(valve, heard, Heard { ..heard, from: 8 }, woken_at: 999ms)
 }
