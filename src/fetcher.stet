@@ -99,10 +99,10 @@ pub fn Fetcher.restart(edit self, now: Duration) {
 }
 
 // Once its own start has come, a paused schedule may go first again.
-pub fn Fetcher.advance(edit self, now: Duration, edit rng: Rng) {
-  if @paused is some(paused) and @current is some(fetch) {
-    if goes_before(paused.label, fetch.label, now) { @end_current(now, edit rng) }
-  }
+pub fn Fetcher.should_resume(self, now: Duration) -> Bool {
+  @paused is some(paused)
+    and @current is some(fetch)
+    and goes_before(paused.label, fetch.label, now)
 }
 
 pub fn Fetcher.drop_unwanted(edit self, agenda: Agenda, edit rng: Rng) {
@@ -113,7 +113,7 @@ pub fn Fetcher.drop_unwanted(edit self, agenda: Agenda, edit rng: Rng) {
 }
 
 // Any paused fetch goes on, with the patience that it had left.
-fn Fetcher.end_current(edit self, now: Duration, edit rng: Rng) {
+pub fn Fetcher.end_current(edit self, now: Duration, edit rng: Rng) {
   @current = @paused.take()
   @put_off_request(now, edit rng)
 }

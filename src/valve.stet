@@ -166,12 +166,13 @@ pub fn Valve.receive(edit self, now: Duration, from: ValveId, message: Message) 
 }
 
 // Tells the valve the time, as `load`, `receive` and `wake` do first. A start is no news, since
-// every neighbor that agreed has the same one. So the timer goes on.
-pub fn Valve.advance(edit self, now: Duration) {
+// every neighbor that agreed has the same one. So the timer goes on. This runs for every event, so
+// it's inline, and only reads the fetcher unless there's a fetch to resume.
+pub inline fn Valve.advance(edit self, now: Duration) {
   was_waiting = @holding().waiting is not none
   @agenda.advance(now)
   if was_waiting and @holding().waiting is none { @drop_stale_work() }
-  @fetcher.advance(@agenda.now, edit @rng)
+  if @fetcher.should_resume(@agenda.now) { @fetcher.end_current(@agenda.now, edit @rng) }
 }
 
 // Takes note of a piece's holder, and makes the writes that have to come before the piece's own.
