@@ -6,9 +6,9 @@
 part agenda_pieces, agenda_proofs
 
 import ./flash { Flash, Page }
-import ./schedule { Label, Piece, Schedule, Start }
-import ./store { Store }
 import ./holding { Holding }
+import ./schedule { Label, Piece, Schedule }
+import ./store { Store }
 
 // The schedules and pieces that a valve keeps through a crash.
 pub data Saved { chips: [Flash; 2] = [Flash {}, Flash {}] }

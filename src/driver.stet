@@ -4,8 +4,8 @@ import ./loader { Loader }
 import ./mesh { Crashes, Mesh }
 import ./referee { Breach, Referee }
 import ./report
-import ./script { Command, Load, Script, largest_under, expand_ranges }
 import ./schedule { Version }
+import ./script { Command, Load, Script, expand_ranges, largest_under }
 
 // A `settle` ran out of time.
 pub data Unsettled { behind: Size }

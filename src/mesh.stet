@@ -2,12 +2,12 @@
 import random { Rng }
 import ./agenda { Agenda }
 import ./farm { Farm }
+import ./holding { Holding }
 import ./power_cut
 import ./radio { Percent, Period, Radio }
 import ./referee { Breach, Referee }
 import ./schedule { Piece, Schedule, Start, ValveId, Version, Watering }
 import ./valve { Memory, Message, Valve }
-import ./holding { Holding }
 
 // How valves crash by themselves. Both times are averages.
 pub data Crashes {

@@ -4,10 +4,10 @@ part valve_proofs
 
 import random { Rng }
 import ./agenda { Agenda, Saved }
-import ./schedule { Label, MinuteOfDay, Piece, Schedule, ValveId }
-import ./trickle { Timer }
 import ./fetcher { Fetch, Fetcher, Request, goes_before }
 import ./holding { Holding }
+import ./schedule { Label, MinuteOfDay, Piece, Schedule, ValveId }
+import ./trickle { Timer }
 
 const gap_between_pieces = 20ms
 

@@ -2,8 +2,6 @@
 // a valve in any state through any events, and claims how that ends.
 part of valve
 
-import ./holding { Holding }
-
 pub type Event = hear(Duration, ValveId, Message) | wake(Duration)
 
 spec fn Event.time(self) -> Duration {
